@@ -1,0 +1,53 @@
+// What it means for an action to break a vow or keep it, and for a scene to be a conflict.
+import ./neighbors { Neighbor }
+import ./setting { Setting }
+import ./vows { Deed, Vow }
+
+// Something you can do in a scene. `price` names what it makes you give up, for the eulogy.
+pub data Choice { label: Text, deed: Deed? = none, outcome: Text = "", price: Text? = none }
+
+// A scene as it's written, with no hour or weather. It happens at the door of the first of its
+// cast.
+pub data Scene { title: Text, cast: List<Neighbor>, text: Text = "", choices: List<Choice> }
+  where cast.size >= 1 and choices.size >= 2
+
+// A scene as it happens.
+pub data Occasion { scene: Scene, setting: Setting }
+
+pub fn Scene.host(self) -> Neighbor { @cast[0] }
+
+pub fn Occasion.breaks(self, choice: Choice, vow: Vow) -> Bool {
+  choice.deed == vow.deed and vow.when.holds_in(@setting)
+}
+
+// Whether there's a way to break this vow here.
+pub fn Occasion.tests(self, vow: Vow) -> Bool { @scene.choices.any(choice => @breaks(choice, vow)) }
+
+// A vow is only kept where it could have been broken. Nobody is impressed that you didn't hurry
+// when there was nowhere to go.
+pub fn Occasion.keeps(self, choice: Choice, vow: Vow) -> Bool {
+  @tests(vow) and not @breaks(choice, vow)
+}
+
+pub fn Occasion.vow_broken_by(self, choice: Choice, vows: [Vow]) -> Vow? {
+  claim match result {
+    some(vow) => vows.has(vow) and @breaks(choice, vow)
+    none => every vow in vows { not @breaks(choice, vow) }
+  }
+
+  vows.first_where(vow => @breaks(choice, vow))
+}
+
+pub fn Occasion.is_conflict(self, vows: [Vow]) -> Bool {
+  claim result == every choice in @scene.choices {
+    any vow in vows { @breaks(choice, vow) }
+  }
+
+  // Nobody is told that there's no way out when they could do something they never swore off, or
+  // something they only swore off at other times.
+  claim every choice in @scene.choices {
+    if vows.all(vow => choice.deed != vow.deed or not vow.when.holds_in(@setting)) { not result }
+  }
+
+  @scene.choices.all(choice => @vow_broken_by(choice, vows) is not none)
+}
