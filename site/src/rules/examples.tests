@@ -1,4 +1,5 @@
 // Small scenes for the tests of the rules.
+import ./life { Day }
 import ./neighbors { Neighbor }
 import ./occasion { Choice, Occasion, Scene }
 import ./setting { Setting }
@@ -15,4 +16,10 @@ pub fn either(first: Deed?, second: Deed?, present: List<Neighbor> = [:mai]) -> 
     scene: Scene { title: "An example", cast: [:mai], choices },
     setting: Setting { hour: :afternoon, present },
   }
+}
+
+// A day on which you take the first of two ways.
+pub fn doing(taken: Deed?, instead_of: Deed?, present: List<Neighbor>) -> Day {
+  occasion = either(taken, instead_of, present: present)
+  Day { occasion, choice: occasion.scene.choices[0] }
 }

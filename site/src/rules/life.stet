@@ -1,0 +1,118 @@
+// A life on the lane: what you did each day, and the plans that the neighbors built on it.
+import ./neighbors { Neighbor }
+import ./occasion { Choice, Occasion }
+import ./vows { Vow, Vows }
+
+// What you did on one occasion. The story has one such day in each season.
+pub data Day { occasion: Occasion, choice: Choice }
+
+pub fn Day.breaks(self, vow: Vow) -> Bool { @occasion.breaks(@choice, vow) }
+
+pub fn Day.keeps(self, vow: Vow) -> Bool { @occasion.keeps(@choice, vow) }
+
+// Whether this neighbor saw this vow kept.
+pub fn Day.shows(self, neighbor: Neighbor, vow: Vow) -> Bool {
+  @occasion.setting.present.has(neighbor) and @keeps(vow)
+}
+
+// A neighbor who has seen a vow kept makes a habit of steering around it. One who sees it kept
+// again stakes something on it.
+pub type Depth = habit | stake
+
+// `made` and `disturbed` are positions in the life's days.
+pub data Plan { neighbor: Neighbor, vow: Vow, depth: Depth, made: Size, disturbed: Size? = none }
+
+pub fn Plan.stands(self) -> Bool { @disturbed is none }
+
+pub type Life {
+  pub readonly vows: Vows,
+  pub readonly days: List<Day> = [],
+  pub readonly plans: List<Plan> = [],
+}
+  // A neighbor relies on a vow only after seeing it kept.
+  claim every plan in @plans {
+    plan.made < @days.size and @days[plan.made].shows(plan.neighbor, plan.vow)
+  }
+  // Nobody's plan is disturbed except by a later day that broke the very vow it rested on.
+  claim every plan in @plans {
+    if plan.disturbed is some(day) { plan.made < day < @days.size and @days[day].breaks(plan.vow) }
+  }
+  // No plan outlasts the breaking of its vow.
+  claim every plan in @plans {
+    every day in plan.made..(plan.disturbed else @days.size) { not @days[day].breaks(plan.vow) }
+  }
+
+pub fn Life.new(take vows: Vows) -> Life {
+  claim result.vows == vows and result.days.is_empty() and result.plans.is_empty()
+
+  Life { vows }
+}
+
+// The plans that rest on a vow right now.
+pub fn Life.resting_on(self, vow: Vow) -> List<Plan> {
+  @plans.filter(plan => plan.stands() and plan.vow == vow)
+}
+
+pub fn Life.made_on(self, day: Size) -> List<Plan> { @plans.filter(plan => plan.made == day) }
+
+pub fn Life.disturbed_on(self, day: Size) -> List<Plan> {
+  @plans.filter(plan => plan.disturbed == day)
+}
+
+pub fn Life.live_through(edit self, day: Day) {
+  spec today = old @days.size
+  claim @vows == old @vows and @days == old @days + [day]
+
+  // Breaking a vow disturbs exactly the plans that rest on it at that moment.
+  claim @plans.size >= old @plans.size
+  claim every i, plan in old @plans {
+    is_hit = plan.stands() and day.breaks(plan.vow)
+    @plans[i] == if is_hit { Plan { ..plan, disturbed: today } } else { plan }
+  }
+
+  claim every i in old @plans.size..@plans.size { @plans[i].made == today and @plans[i].stands() }
+
+  // Everyone who sees a vow kept comes to count on it.
+  claim every vow in @vows { witnesses_rely(@plans, day, vow, Neighbor.all) }
+
+  index = @days.size
+  var plans = @plans.map(plan => plan.after(day, index))
+  for at, vow in @vows {
+    invariant every done in @vows[..at] { witnesses_rely(plans, day, done, Neighbor.all) }
+
+    for seen, neighbor in Neighbor.all {
+      invariant every done in @vows[..at] { witnesses_rely(plans, day, done, Neighbor.all) }
+      invariant witnesses_rely(plans, day, vow, Neighbor.all[..seen])
+
+      if not day.shows(neighbor, vow) { continue }
+      depth = next_depth(plans, neighbor, vow) else continue
+      plans.push(Plan { neighbor, vow, depth, made: index })
+    }
+  }
+
+  @plans = plans
+  @days.push(day)
+}
+
+spec fn witnesses_rely(plans: [Plan], day: Day, vow: Vow, neighbors: [Neighbor]) -> Bool {
+  every neighbor in neighbors {
+    if day.shows(neighbor, vow) { has_standing(plans, neighbor, vow, :habit) }
+  }
+}
+
+fn Plan.after(self, day: Day, today: Size) -> Plan {
+  if @stands() and day.breaks(@vow) { Plan { ..self, disturbed: today } } else { self }
+}
+
+// What a neighbor would build next on a vow. It's none if they already depend on it fully.
+pub fn next_depth(plans: [Plan], neighbor: Neighbor, vow: Vow) -> Depth? {
+  if not has_standing(plans, neighbor, vow, :habit) { return :habit }
+  if not has_standing(plans, neighbor, vow, :stake) { return :stake }
+  none
+}
+
+fn has_standing(plans: [Plan], neighbor: Neighbor, vow: Vow, depth: Depth) -> Bool {
+  plans.any(plan => {
+    plan.stands() and plan.neighbor == neighbor and plan.vow == vow and plan.depth == depth
+  })
+}

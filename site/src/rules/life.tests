@@ -1,0 +1,73 @@
+import ./examples { doing }
+import ./vows { Deed }
+
+const calm = Vow { deed: :hurry }
+const honest = Vow { deed: :lie }
+const gentle = Vow { deed: :shout, when: :near_a_child }
+
+fn lived(days: [Day]) -> Life {
+  var life = Life([calm, honest, gentle])
+  for day in days { life.live_through(day) }
+  life
+}
+
+fn owners(plans: [Plan]) -> List<(Neighbor, Depth)> {
+  plans.map(plan => (plan.neighbor, plan.depth))
+}
+
+test "only those who saw a vow kept rely on it, first by a habit and then by a stake" {
+  life = lived([doing(none, :hurry, [:mai, :duc]), doing(none, :hurry, [:duc])])
+  expect owners(life.plans) == [(:mai, :habit), (:duc, :habit), (:duc, :stake)]
+  expect life.resting_on(honest).is_empty()
+}
+
+test "a third sighting adds nothing" {
+  day = doing(none, :lie, [:lan])
+  expect lived([day, day, day]).plans.size == 2
+}
+
+test "a break disturbs the plans of those who weren't there, and none on other vows" {
+  life =
+    lived([doing(none, :hurry, [:mai]), doing(none, :lie, [:mai]), doing(:hurry, :lie, [:lan])])
+  expect life.disturbed_on(2)
+    == [Plan { neighbor: :mai, vow: calm, depth: :habit, made: 0, disturbed: 2 }]
+  expect owners(life.resting_on(honest)) == [(:mai, :habit), (:lan, :habit)]
+}
+
+test "a plan is disturbed once, and trust starts again from a habit" {
+  (kept, broken) = (doing(none, :hurry, [:duc]), doing(:hurry, none, [:duc]))
+  life = lived([kept, kept, broken, broken, kept])
+  expect life.disturbed_on(2).size == 2 and life.disturbed_on(3).is_empty()
+  expect owners(life.resting_on(calm)) == [(:duc, :habit)]
+}
+
+test "a deed done outside its circumstance disturbs nothing, and a vow isn't kept there either" {
+  life =
+    lived([doing(none, :shout, [:bi]), doing(:shout, none, [:duc]), doing(none, :shout, [:duc])])
+  expect owners(life.resting_on(gentle)) == [(:bi, :habit)]
+}
+
+type Sworn = hurry | lie | shout
+data Step { taken: Sworn?, instead_of: Sworn?, present: List<Neighbor> }
+
+fn deed_of(sworn: Sworn?) -> Deed? { Deed.from_name((try sworn).name) }
+
+test "a neighbor has a plan for each sighting since the last break, up to two" (steps: List<Step>) {
+  life =
+    lived(steps.map(step => doing(deed_of(step.taken), deed_of(step.instead_of), step.present)))
+  for vow in life.vows {
+    for neighbor in Neighbor.all {
+      var sightings = 0
+      for step in steps {
+        if vow == gentle and not step.present.has(:bi) { continue }
+        if deed_of(step.taken) == vow.deed {
+          sightings = 0
+        } else if deed_of(step.instead_of) == vow.deed and step.present.has(neighbor) {
+          sightings += 1
+        }
+      }
+
+      expect life.resting_on(vow).count(plan => plan.neighbor == neighbor) == min(sightings, 2)
+    }
+  }
+}
