@@ -53,6 +53,11 @@ pub fn Life.resting_on(self, vow: Vow) -> List<Plan> {
   @plans.filter(plan => plan.stands() and plan.vow == vow)
 }
 
+// The plans that a choice would disturb, if you made it now.
+pub fn Life.at_risk(self, occasion: Occasion, choice: Choice) -> List<Plan> {
+  @plans.filter(plan => plan.stands() and occasion.breaks(choice, plan.vow))
+}
+
 pub fn Life.made_on(self, day: Size) -> List<Plan> { @plans.filter(plan => plan.made == day) }
 
 pub fn Life.disturbed_on(self, day: Size) -> List<Plan> {
@@ -71,6 +76,11 @@ pub fn Life.live_through(edit self, day: Day) {
   }
 
   claim every i in old @plans.size..@plans.size { @plans[i].made == today and @plans[i].stands() }
+
+  // The warning that you're given beforehand names just the plans that are then disturbed.
+  claim every i, plan in old @plans {
+    (old self).at_risk(day.occasion, day.choice).has(plan) == (@plans[i].disturbed == today)
+  }
 
   // Everyone who sees a vow kept comes to count on it.
   claim every vow in @vows { witnesses_rely(@plans, day, vow, Neighbor.all) }
