@@ -1,0 +1,49 @@
+// Where you are in the story, and the steps that move it on. Only the steps are saved, and the rest
+// is worked out again from them, so a saved game can't hold a plan that the rules didn't make.
+import json { Json }
+import ../rules/life { Day, Life }
+import ../rules/occasion { Occasion }
+import ../rules/vows { Vows }
+import ./calendar
+import ./storyteller
+
+pub type Stage = wandering(List<Occasion>) | deciding(Occasion) | reflecting(Day) | mourned
+
+pub type Step = visit(Size) | choose(Size) | go_on
+pub Step is Json
+
+pub type Playthrough { pub readonly life: Life, pub readonly stage: Stage, seed: Int }
+
+pub fn Playthrough.new(take vows: Vows, seed: Int, steps: [Step] = []) -> Playthrough {
+  life = Life(vows)
+  stage = next_stage(life, seed)
+  var playthrough = Playthrough { life, stage, seed }
+  for step in steps { playthrough.advance(step) }
+  playthrough
+}
+
+// A step that makes no sense at this stage does nothing.
+pub fn Playthrough.advance(edit self, step: Step) {
+  match (copy @stage, step) {
+    (:wandering(offers), :visit(index)) => @stage = :deciding(offers.get(index) else return)
+    (:deciding(occasion), :choose(index)) => {
+      day = Day { occasion, choice: occasion.scene.choices.get(index) else return }
+      @life.live_through(day)
+      @stage = :reflecting(day)
+    }
+    (:reflecting(_), :go_on) => @stage = next_stage(@life, @seed)
+    else => return
+  }
+}
+
+fn next_stage(life: Life, seed: Int) -> Stage {
+  if life.days.size >= calendar.days_in_a_life { return :mourned }
+
+  offers = storyteller.offers(life, seed)
+  if offers is [only] { :deciding(only) } else { :wandering(offers) }
+}
+
+// The position, among the life's days, of the day that's being told.
+pub fn Playthrough.today(self) -> Size {
+  if @stage is :reflecting(_) | :mourned { @life.days.size - 1 } else { @life.days.size }
+}

@@ -1,0 +1,65 @@
+import random
+import ../rules/vows { Circumstance, Deed, Vow, can_meet }
+
+const absolute: Vows = [Vow { deed: :hurry }, Vow { deed: :refuse_tea }, Vow { deed: :lie }]
+
+// Lives a whole life by choices made at random, and returns every stage of it.
+pub fn random_life(vows: Vows, seed: Int) -> List<Playthrough> {
+  var rng = random.new(seed), playthrough = Playthrough(vows, seed), stages = List<Playthrough>()
+  loop {
+    stages.push(playthrough)
+    step: Step = match playthrough.stage {
+      :wandering(offers) => :visit(rng.below(offers.size))
+      :deciding(occasion) => :choose(rng.below(occasion.scene.choices.size))
+      :reflecting(_) => :go_on
+      :mourned => return stages
+    }
+
+    playthrough.advance(step)
+  }
+}
+
+pub fn random_vows(seed: Int) -> Vows {
+  var rng = random.new(seed)
+  deeds = rng.sample(Deed.all, 3)
+  deeds.map(deed => Vow { deed, when: Circumstance.all[rng.below(Circumstance.all.size)] })
+}
+
+test "any life lasts sixteen days, repeats no scene, and ends in the flood" (seed: u16) {
+  stages = random_life(random_vows(seed), seed)
+  titles = stages[stages.size - 1].life.days.map(day => day.occasion.scene.title)
+  expect titles.size == 16 and Set.of(titles).size == 16 and titles.last() == "The flood"
+}
+
+test "each pair of vows that can meet collides once, and then all three do" (seed: u16) {
+  vows = random_vows(seed)
+  stages = random_life(vows, seed)
+  occasions = stages[stages.size - 1].life.days.map(day => day.occasion)
+  pairs = [(vows[0], vows[1]), (vows[0], vows[2]), (vows[1], vows[2])]
+  for (first, second) in pairs {
+    expected = if can_meet(first.when, second.when) { 1 } else { 0 }
+    expect occasions.count(it => it.is_conflict([first, second])) == expected
+  }
+
+  expect occasions[15].is_conflict(vows) == pairs.all(pair => can_meet(pair.0.when, pair.1.when))
+}
+
+test "an ordinary day has a door where a vow is tested, and no conflict" (seed: u16) {
+  vows = random_vows(seed)
+  for playthrough in random_life(vows, seed) {
+    :wandering(offers) = playthrough.stage else continue
+    expect offers.any(offer => vows.any(vow => offer.tests(vow)))
+    expect not offers.any(offer => offer.is_conflict(vows))
+    expect Set.of(offers.map(offer => offer.scene.host())).size == offers.size
+    expect offers.all(offer => offer.scene.cast.all(it => offer.setting.present.has(it)))
+  }
+}
+
+test "a step that's out of place or out of range changes nothing" {
+  start = Playthrough(absolute, 1)
+  expect Playthrough(absolute, 1, steps: [:go_on, :choose(0), :visit(3)]) == start
+
+  chosen = Playthrough(absolute, 1, steps: [:visit(0), :choose(1)])
+  expect chosen.life.days.size == 1 and chosen.today() == 0
+  expect Playthrough(absolute, 1, steps: [:visit(0), :choose(2), :choose(1), :choose(0)]) == chosen
+}

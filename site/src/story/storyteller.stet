@@ -1,0 +1,99 @@
+// Decides what can happen next in a life. The same life and seed always give the same answer.
+import random { Rng }
+import ../rules/life { Life, next_depth }
+import ../rules/neighbors { Neighbor }
+import ../rules/occasion { Occasion, Scene }
+import ../rules/seeking { hardest_conflict, stagings }
+import ../rules/setting { Hour, Setting }
+import ../rules/vows { Vow }
+import ./calendar
+import ./flood
+import ./library
+
+// The dilemmas read better once you've met the neighbors, so the first days have none.
+const days_to_settle_in = 3
+
+// The occasions that you can choose among today. A conflict or the flood comes alone.
+pub fn offers(life: Life, seed: Int) -> List<Occasion> {
+  today = life.days.size
+  if calendar.is_flood_day(today) { return [worst_flood(life)] }
+
+  var rng = random.stream(seed, today)
+  var scenes = unplayed_scenes(life)
+  rng.shuffle(edit scenes)
+  if calendar.is_day_for_conflict(today) and seek_conflict(life, scenes, edit rng) is some(found) {
+    return [found]
+  }
+
+  invitations(life, scenes, edit rng)
+}
+
+fn unplayed_scenes(life: Life) -> List<Scene> {
+  scenes = if life.days.size < days_to_settle_in { library.temptations } else { library.scenes }
+  scenes.filter(scene => life.days.all(day => day.occasion.scene.title != scene.title))
+}
+
+// The river rises when the most vows are in force, and on a wet night if that makes no difference.
+fn worst_flood(life: Life) -> Occasion {
+  worst = stagings(flood.scene(life.vows), :quang).max_by(
+    it => (
+      life.vows.count(vow => it.tests(vow)),
+      it.setting.is_raining,
+      Int(it.setting.hour),
+      not it.setting.is_market_day,
+    )
+  )
+
+  worst else panic("the flood has no stagings")
+}
+
+fn seek_conflict(life: Life, scenes: [Scene], edit rng: Rng) -> Occasion? {
+  onlooker = any_neighbor(edit rng)
+  var candidates = scenes.flat_map(scene => stagings(scene, onlooker))
+  rng.shuffle(edit candidates)
+  hardest_conflict(life, candidates)
+}
+
+// A scene for each vow, each at a different door. The first is sure to test its vow. The others may
+// fall outside their vows' circumstances, and leave you free.
+fn invitations(life: Life, scenes: [Scene], edit rng: Rng) -> List<Occasion> {
+  var vows: List<Vow> = copy life.vows
+  rng.shuffle(edit vows)
+
+  var found = List<Occasion>()
+  for vow in vows {
+    scene = scenes.first_where(scene => {
+      is_only_about(scene, vow, life.vows) and found.all(it => it.scene.host() != scene.host())
+    }) else continue
+
+    var setting = any_setting(scene, edit rng)
+    setting.include(onlooker_for(vow, life, scene, edit rng))
+    if found.is_empty() or rng.chance(0.7) { vow.when.bring_about(edit setting) }
+    if setting.is_market_day { setting.include(any_neighbor(edit rng)) }
+    found.push(Occasion { scene, setting })
+  }
+
+  found.sorted_by(it => Int(it.scene.host()))
+}
+
+// A scene that involves two of your vows is saved for a conflict.
+fn is_only_about(scene: Scene, vow: Vow, vows: [Vow]) -> Bool {
+  vows.all(other => scene.choices.any(choice => choice.deed == other.deed) == (other == vow))
+}
+
+fn any_setting(scene: Scene, edit rng: Rng) -> Setting {
+  hour = Hour.all[rng.below(Hour.all.size)]
+  is_raining = rng.chance(0.2)
+  is_market_day = rng.chance(0.2)
+  Setting { hour, is_raining, is_market_day, present: scene.cast }
+}
+
+// Someone who has seen a vow kept once is the likeliest to come out and watch.
+fn onlooker_for(vow: Vow, life: Life, scene: Scene, edit rng: Rng) -> Neighbor {
+  others = Neighbor.all.filter(neighbor => not scene.cast.has(neighbor))
+  curious = others.filter(neighbor => next_depth(life.plans, neighbor, vow) == :stake)
+  likely = if not curious.is_empty() and rng.chance(0.7) { curious } else { others }
+  likely[rng.below(likely.size)]
+}
+
+fn any_neighbor(edit rng: Rng) -> Neighbor { Neighbor.all[rng.below(Neighbor.all.size)] }
