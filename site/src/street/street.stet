@@ -1,0 +1,33 @@
+// The picture of the lane, put together from back to front.
+import ../rules/neighbors { Neighbor }
+import ../rules/setting { Setting }
+import ../story/calendar { Season }
+import ./backdrop
+import ./houses
+import ./layout
+import ./people { Person }
+
+pub view Street(setting: Setting, season: Season) {
+  <svg
+    class="street hour-{setting.hour.name} season-{season.name}"
+    class.is-raining={setting.is_raining}
+    viewBox="0 0 {layout.width} {layout.height}"
+    role="group"
+    aria-label="Tamarind Lane"
+  >
+    <g aria-hidden="true">
+      <backdrop.Sky/>
+      <houses.Walls/>
+      <backdrop.Road/>
+      <backdrop.Dusk/>
+      <houses.Shopfronts/>
+      if setting.is_market_day { <backdrop.Market/> }
+    </g>
+    for neighbor in Neighbor.all {
+      <g transform="translate({layout.house_middle(neighbor) + 10} {layout.kerb - 10})">
+        <Person neighbor={neighbor}/>
+      </g>
+    }
+    if setting.is_raining { <backdrop.Rain/> }
+  </svg>
+}

@@ -1,0 +1,35 @@
+/* The page's paper and ink, and its two columns: the lane, and the story beside it. */
+:root {
+  --serif: "Iowan Old Style", "Palatino Linotype", Palatino, Charter, Georgia, "Liberation Serif", serif;
+  --font-heading: var(--serif);
+  --paper: light-dark(#f7f0e1, #1b1a24);
+  --sheet: light-dark(#fffbf2, #262532);
+  --ink: light-dark(#2c2321, #f1e8d8);
+  --faint: light-dark(#6d5f56, #b3a99c);
+  --rule: light-dark(#ddcfb6, #43404f);
+  --alarm: light-dark(#a52c1c, #ff9c88);
+}
+
+html, body { background: var(--paper); color: var(--ink) }
+
+.page { max-width: 92rem; margin: 0 auto; padding: 0 1.75rem 1.5rem }
+
+.masthead { display: flex; align-items: center; gap: 0.5rem 1.25rem; min-height: 3.75rem }
+.masthead h1 { margin: 0 auto 0 0; font-size: 1.45rem; font-style: italic; font-weight: 600 }
+
+/* The picture is as wide as it can be while it and the vows under it still fit the window. */
+.page > main {
+  display: grid;
+  grid-template-columns: minmax(0, max(28rem, (100dvh - 11.5rem) * 4 / 3)) minmax(25rem, 1fr);
+  gap: 2.25rem;
+  align-items: start;
+}
+
+.lane { position: sticky; top: 1rem; display: grid; gap: 0.75rem }
+
+@media (max-width: 56rem) {
+  .page { padding: 0 1rem 2rem }
+  .masthead h1 { font-size: 1.15rem }
+  .page > main { grid-template-columns: minmax(0, 1fr); gap: 1.25rem }
+  .lane { position: relative; top: 0 }
+}
