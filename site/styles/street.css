@@ -67,3 +67,22 @@
 @keyframes rain { to { translate: 0 120px } }
 
 .portrait { flex: none; width: 2.25rem; height: 2.25rem; border-radius: 50%; background: #d8c39a }
+
+.traffic { pointer-events: none }
+.track { fill: none; stroke: #fff3d6; stroke-opacity: 0.4; stroke-width: 2; stroke-linecap: round }
+.headlight { fill: #ffe9a8; opacity: 0 }
+.hour-night .headlight { opacity: 0.17 }
+.halo { fill: #fff3d6; opacity: 0.4 }
+.absence { fill: none; stroke: #fff3d6; stroke-width: 2; stroke-dasharray: 4 5 }
+
+.tag {
+  fill: #fffaf0;
+  stroke: #2c2321;
+  stroke-width: 3.5;
+  stroke-linejoin: round;
+  paint-order: stroke;
+  font: italic 700 15px var(--serif);
+  text-anchor: middle;
+}
+
+.horn { fill: #ffd95e }

@@ -6,6 +6,7 @@ import ./backdrop
 import ./houses
 import ./layout
 import ./people { Person }
+import ./traffic { Traffic }
 
 pub view Street(setting: Setting, season: Season) {
   <svg
@@ -28,6 +29,7 @@ pub view Street(setting: Setting, season: Season) {
         <Person neighbor={neighbor}/>
       </g>
     }
+    <Traffic trust={0.1} is_moving={true} has_walker={true}/>
     if setting.is_raining { <backdrop.Rain/> }
   </svg>
 }
