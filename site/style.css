@@ -1,5 +1,7 @@
 @import "stet/look";
 @import "./styles/frame.css";
 @import "./styles/street.css";
+@import "./styles/cords.css";
+@import "./styles/story.css";
 
 @palette { color: #b8432c; gray: warm; buttons: ink }

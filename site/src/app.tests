@@ -2,4 +2,40 @@ import test_tabs { css, open_tab }
 
 with test_tabs
 
-test "the lane has its six shops" { expect open_tab("/").count(css(".sign")) == 6 }
+test "each vow is written on its cord as it's built, and the lane shows its circumstance" {
+  tab = open_tab("/")
+  expect tab.count(css(".rain")) == 0
+  tab.type("Second vow's action", "raise my voice")
+  tab.type("Second vow's circumstance", "in the rain")
+  expect tab.texts(css(".cord text"))
+    == ["I never hurry", "I never raise my voice in the rain", "I never tell a lie"]
+  expect tab.count(css(".rain")) == 1
+}
+
+test "picking a deed that another vow has trades the two" {
+  tab = open_tab("/")
+  tab.type("First vow's circumstance", "after dark")
+  tab.type("First vow's action", "tell a lie")
+  expect tab.texts(css(".cord text"))
+    == ["I never tell a lie after dark", "I never refuse tea", "I never hurry"]
+  expect tab.value("Third vow's action") == "hurry"
+}
+
+test "the builder says when two vows can never collide" {
+  tab = open_tab("/")
+  tab.type("First vow's circumstance", "after dark")
+  expect tab.has_text(css(".note"), "A narrow vow")
+  tab.type("Third vow's circumstance", "before noon")
+  expect tab.has_text(css(".note"), "can never collide")
+}
+
+test "surprise vows can be sworn, and outlast a reload" {
+  tab = open_tab("/")
+  usual = tab.texts(css(".cord text"))
+  tab.click("Surprise me")
+  sworn = tab.texts(css(".cord text"))
+  expect sworn != usual
+  tab.click("Swear, and move in")
+  tab.reload()
+  expect tab.texts(css(".cord text")) == sworn and not tab.is_visible("Surprise me")
+}

@@ -33,3 +33,8 @@ html, body { background: var(--paper); color: var(--ink) }
   .page > main { grid-template-columns: minmax(0, 1fr); gap: 1.25rem }
   .lane { position: relative; top: 0 }
 }
+
+/* Each vow has one color for its cord and lanterns, and a stronger one for text. */
+.vow-0 { --vow: #e04a2f; --vow-text: light-dark(#b0321b, #ff9a82) }
+.vow-1 { --vow: #17a08b; --vow-text: light-dark(#0b6b5d, #6fdcc8) }
+.vow-2 { --vow: #9b5bd6; --vow-text: light-dark(#6f35a6, #d0a6f7) }

@@ -18,7 +18,7 @@
 .street.hour-night {
   --high: #1c2557;
   --low: #86608f;
-  --sun: #fff3cf;
+  --sun: transparent;
   --sun-at: 470px 258px;
   --window: #ffd57e;
   --room: #d9964c;
@@ -27,7 +27,7 @@
   --stars: 1;
 }
 
-.street.hour-night.is-raining { --high: #232b45; --low: #5a6482; --sun: transparent; --stars: 0 }
+.street.hour-night.is-raining { --high: #232b45; --low: #5a6482; --stars: 0 }
 
 .season-autumn { --leaf: #8e9a45; --bloom: #f4c542 }
 .season-winter { --leaf: #5c7a66; --bloom: #5c7a66 }
@@ -37,7 +37,7 @@
 .sky-high { stop-color: var(--high); transition: stop-color 1.2s }
 .sky-low { stop-color: var(--low); transition: stop-color 1.2s }
 .sun { fill: var(--sun); translate: var(--sun-at); transition: fill 1.2s, translate 1.2s }
-.stars { fill: #fff; opacity: var(--stars); transition: opacity 1.2s }
+.stars { fill: #fff6dc; opacity: var(--stars); transition: opacity 1.2s }
 .clouds { fill: #fff; opacity: var(--clouds); transition: opacity 1.2s }
 .skyline { fill: #5b4a68; opacity: 0.17 }
 .dusk { fill: #12163a; opacity: var(--dusk); transition: opacity 1.2s }

@@ -47,9 +47,10 @@ pub view Road() {
   }
 }
 
-// Dims whatever has been drawn so far.
+// Dims whatever has been drawn so far, and brings out the moon.
 pub view Dusk() {
   <rect width={width} height={height} class="dusk"/>
+  <path class="stars" d="M 626 222 a 19 19 0 1 0 17 27 a 17 17 0 0 1 -17 -27"/>
 }
 
 pub view Market() {
