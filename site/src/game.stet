@@ -13,6 +13,7 @@ live store = storage.slot("life", Saved {})
 pub live current =
   @store.value.game.map(game => Playthrough(game.vows, game.seed, steps: game.steps))
 
+pub live steps_taken = @store.value.game?.steps.size else 0
 pub live name = @store.value.game?.name else ""
 
 pub fn begin(chosen_name: Str, vows: Vows) {

@@ -36,3 +36,62 @@
   .vow-builder { grid-template-columns: repeat(2, minmax(0, 1fr)); row-gap: 0.2rem }
   .vow-builder span { grid-column: 1 / -1 }
 }
+
+.dateline { color: var(--faint); font-size: 0.75rem; font-weight: 600; letter-spacing: 0.07em; text-transform: uppercase }
+.story hgroup { display: grid; gap: 0.3rem }
+.vow-name { color: var(--vow-text); font: italic 700 1.12em var(--serif) }
+.breaks { color: var(--alarm) }
+
+.faces { display: flex; flex: none }
+.faces .portrait { box-shadow: 0 0 0 2px var(--sheet) }
+.faces .portrait + .portrait { margin-left: -0.45rem }
+.witnesses { display: flex; align-items: center; gap: 0.6rem }
+
+/* A door to go to, or a thing to do. */
+.option {
+  display: grid;
+  gap: 0.2rem 0.75rem;
+  justify-content: stretch;
+  justify-items: start;
+  width: 100%;
+  padding: 0.75rem 1rem;
+  border: 1px solid var(--rule);
+  border-radius: 0.5rem;
+  background: var(--sheet);
+  text-align: left;
+  white-space: normal;
+  transition: border-color 0.15s, translate 0.15s, box-shadow 0.15s;
+}
+
+.option:hover { border-color: var(--ink); translate: 0 -1px; box-shadow: 0 3px 10px #0002 }
+.option strong { font: 600 1.2rem / 1.25 var(--serif) }
+.option small { color: var(--faint); font-size: 0.85rem; line-height: 1.4 }
+.option .verdict b:not(.breaks) { color: var(--ink) }
+
+.invitation { grid-template-columns: 1fr auto }
+.invitation .faces { grid-area: 1 / 2 / span 3; align-self: center }
+
+.story > .conflict {
+  display: flex;
+  align-items: center;
+  gap: 0.6rem;
+  padding: 0.65rem 0.9rem;
+  border-radius: 0.5rem;
+  background: #8f2416;
+  color: #fff4e6;
+  font: italic 600 1.05rem / 1.3 var(--serif);
+}
+
+.conflict svg { flex: none }
+
+.news { display: grid; gap: 0.55rem; padding-top: 0.8rem; border-top: 1px solid var(--rule) }
+.news h3 { font-size: 0.95rem; font-weight: 400 }
+.news ul { display: grid; gap: 0.55rem; padding: 0; list-style: none }
+.news ul:empty { display: none }
+.news li { display: flex; align-items: center; gap: 0.7rem; margin: 0; font: 1.02rem / 1.3 var(--serif) }
+.news li small { display: block; color: var(--faint); font: 0.75rem var(--font-sans) }
+.news .stake small { color: var(--ink); font-weight: 700 }
+.broken .portrait { filter: grayscale(1) }
+
+/* The way on stays in reach under a long list of news. */
+.onward { position: sticky; bottom: 0; padding: 0.75rem 0; background: linear-gradient(transparent, var(--paper) 35%) }

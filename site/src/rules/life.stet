@@ -24,6 +24,11 @@ pub data Plan { neighbor: Neighbor, vow: Vow, depth: Depth, made: Size, disturbe
 
 pub fn Plan.stands(self) -> Bool { @disturbed is none }
 
+// A disturbed plan can be made again. This tells whether two plans are tries at the same thing.
+pub fn Plan.is_like(self, other: Plan) -> Bool {
+  @neighbor == other.neighbor and @vow == other.vow and @depth == other.depth
+}
+
 pub type Life {
   pub readonly vows: Vows,
   pub readonly days: List<Day> = [],

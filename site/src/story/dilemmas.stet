@@ -133,8 +133,8 @@ pub const all: List<Scene> = [
         label: "Do it in twelve",
         deed: :be_late,
         outcome: """
-          Duc has told the clerk that you are never late, so he is to wait. The clerk waits, with
-          his watch on the desk. You come in to a silence you could park in.
+          Duc keeps telling the clerk that you are just outside. The clerk waits, with his watch on
+          the desk. You come in to a silence you could park in.
           """,
       },
     ],
@@ -152,7 +152,7 @@ pub const all: List<Scene> = [
         label: "Say it isn't so, and drink",
         deed: :lie,
         outcome: """
-          The landlord shuts his book at once. "Well, if you say so." Duc keeps his garage. Everyone
+          The landlord shuts his book with a sigh. Six out of six. Duc keeps his garage. Everyone
           at the table knows about the hammock, and now they know this too.
           """,
       },
@@ -260,7 +260,7 @@ pub const all: List<Scene> = [
         label: "“Not a single one”",
         deed: :lie,
         outcome: """
-          He has heard of you, so he ticks his form and goes home. Mai brings you a bowl with extra
+          His feet hurt, so he ticks his form and goes home. Mai brings you a bowl with extra
           everything, and doesn't quite meet your eye.
           """,
       },
@@ -376,8 +376,8 @@ pub const all: List<Scene> = [
         label: "Wait for the next",
         deed: :be_late,
         outcome: """
-          Two hundred guests hold their glasses for as long as they can, having been told that you
-          are always on time. In the end an uncle does it.
+          Two hundred guests hold up their glasses for as long as they can. In the end an uncle does
+          it, and he is still going when you get there.
           """,
       },
     ],

@@ -1,0 +1,90 @@
+// What came of a choice: the plans that it disturbed, and those that it began.
+import ../rules/life { Day, Life, Plan }
+import ../rules/vows { Vow }
+import ../story/calendar
+import ../story/hopes { hope_of }
+import ../story/phrases { capitalized, names_of }
+import ../street/people { Portrait }
+import ./parts { Heading, VowName, step_once }
+
+pub view Reflecting(life: Life, day: Day) {
+  live today = life.days.size - 1
+  live date = capitalized(calendar.date_of(@today))
+
+  <section class="story">
+    <Heading above="{@date} · {day.occasion.scene.title}" title={day.choice.label}/>
+    <p>{day.choice.outcome}</p>
+    for vow in life.vows key vow.deed {
+      if day.breaks(vow) {
+        <Broken life={life} vow={vow} plans={life.disturbed_on(@today)}/>
+      }
+    }
+    for vow in life.vows key vow.deed {
+      if day.keeps(vow) {
+        <Kept life={life} day={day} vow={vow} plans={life.made_on(@today)}/>
+      }
+    }
+    if not life.vows.any(vow => day.occasion.tests(vow)) {
+      <p class="note">"No vow bound you here, so nobody thinks any differently of you."</p>
+    }
+    <div class="onward">
+      <button class="primary" on.click={step_once(:go_on, event)}>
+        if calendar.is_flood_day(@today) { "Let the water go down" } else { "Go on" }
+      </button>
+    </div>
+  </section>
+}
+
+view Broken(life: Life, vow: Vow, plans: [Plan]) {
+  <div class="news broken">
+    <h3><b class="breaks">"Broken "</b><VowName vow={vow} life={life}/></h3>
+    <ul>
+      for index, plan in plans key index {
+        <li><Portrait neighbor={plan.neighbor}/><span>{hope_of(plan).upset}</span></li>
+      }
+    </ul>
+    <p class="note">
+      if plans.is_empty() {
+        "Nothing was resting on it, so nothing fell."
+      } else {
+        "Word gets round. Nobody will count on it again until they've seen it kept."
+      }
+    </p>
+  </div>
+}
+
+view Kept(life: Life, day: Day, vow: Vow, plans: [Plan]) {
+  live fresh = plans.filter(plan => plan.vow == vow)
+  live unsurprised = day.occasion.setting.present.filter(neighbor => {
+    @fresh.all(plan => plan.neighbor != neighbor)
+  })
+
+  <div class="news kept">
+    <h3><b>"Kept "</b><VowName vow={vow} life={life}/></h3>
+    <ul>
+      for plan in @fresh key plan.neighbor {
+        <li class={plan.depth.name}>
+          <Portrait neighbor={plan.neighbor}/>
+          <span><small>{kind_of(plan, life)}</small>{making(plan)}</span>
+        </li>
+      }
+    </ul>
+    if not @unsurprised.is_empty() {
+      <p class="note">"{names_of(@unsurprised)} already depended on it, and never doubted you."</p>
+    }
+  </div>
+}
+
+fn kind_of(plan: Plan, life: Life) -> Text {
+  kind = if plan.depth == :habit { "Steers around it" } else { "Depends on it" }
+  if life.plans.any(other => other.is_like(plan) and other.made < plan.made) {
+    "{kind} once more"
+  } else {
+    kind
+  }
+}
+
+fn making(plan: Plan) -> Text {
+  is_qualified = plan.depth == :habit and plan.vow.when != :always
+  hope_of(plan).making + if is_qualified { " Only {plan.vow.when.words}, of course." } else { "" }
+}

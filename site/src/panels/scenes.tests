@@ -1,0 +1,93 @@
+import test_tabs { css, open_tab }
+import ../player { after_days, open_life, pick }
+
+with test_tabs
+
+test "a door says who will see, and which vow it tests" {
+  expect open_life().texts(css(".invitation small")) == [
+    "The clock shop, a wet afternoon, on market day. Seen by Mr. Quang and Bi.",
+    "Tests I never refuse tea",
+    "The garage, a dry afternoon. Seen by Duc and Bi.",
+    "Tests I never hurry",
+    "The clinic, a wet morning. Seen by Dr. Hanh and Auntie Lan.",
+    "Tests I never tell a lie in the rain",
+  ]
+}
+
+test "a first sighting makes a habit, and a second makes a stake" {
+  tab = after_days(2)
+  pick(tab, "The crossing")
+  expect tab.texts(css(".dateline")) == ["Your first spring · a wet afternoon"]
+  expect tab.count(css(".conflict")) == 0
+  expect tab.texts(css(".choice small")) == [
+    "Keeps I never hurry",
+    "Costs you a good hat.",
+    "Breaks I never hurry",
+    "Disturbs 2 plans: Mai's soft eggs and Dr. Hanh's walking cure.",
+  ]
+
+  pick(tab, "Walk on")
+  expect tab.texts(css(".kept li small")) == ["Depends on it", "Steers around it"]
+  expect tab.has_text(css(".kept .stake"), "Mai starts a delivery service")
+  expect tab.has_text(css(".kept .habit"), "Duc stops braking for you")
+  expect tab.count(css(".broken")) == 0
+}
+
+test "a conflict names what each way would disturb, and disturbs just that" {
+  tab = after_days(5)
+  expect tab.count(css(".conflict")) == 1
+  expect tab.texts(css(".verdict"))
+    == ["Breaks I never hurry", "Breaks I never tell a lie in the rain"]
+  expect tab.is_visible("Disturbs 2 plans: Mr. Quang's guarantee and Mai's salt.")
+
+  pick(tab, "Tell him it's a hat")
+  expect tab.texts(css(".broken li")) == [
+    "Mr. Quang's customers started asking for it in writing.",
+    "Mai no longer knew how much salt was too much.",
+  ]
+  expect tab.texts(css(".kept h3")) == ["Kept I never hurry"]
+  expect tab.is_visible("Mai already depended on it, and never doubted you.")
+}
+
+test "a disturbed plan is made again once its vow has been seen kept" {
+  tab = after_days(7)
+  pick(tab, "The stopped clock")
+  expect tab.is_visible("Nobody is counting on it just now.")
+  expect tab.is_visible("It's turning up late, which you never swore off.")
+  pick(tab, "Do it in twelve")
+  expect tab.texts(css(".kept li small"))
+    == ["Steers around it once more", "Steers around it once more", "Steers around it"]
+}
+
+test "on a dry day, a vow about the rain can be neither broken nor kept" {
+  tab = after_days(13)
+  expect tab.has_text(css(".invitation", showing: "The form"), "No vow binds you here.")
+  pick(tab, "The form")
+  expect tab.is_visible("It's telling a lie, but you only swore off that in the rain.")
+  pick(tab, "Never")
+  expect tab.count(css(".news")) == 0
+  expect tab.is_visible("No vow bound you here, so nobody thinks any differently of you.")
+}
+
+test "a double click makes one choice, and a reload comes back to the same screen" {
+  tab = open_life()
+  tab.double_click(css(".option", showing: "The ninth cup"))
+  expect tab.texts(css("h2")) == ["The ninth cup"]
+  pick(tab, "Get up to go")
+  expect tab.is_focused(css("h2"))
+  tab.reload()
+  expect tab.texts(css("h2")) == ["Get up to go"]
+  expect tab.is_visible("Nothing was resting on it, so nothing fell.")
+}
+
+test "two tabs take turns at the same life" {
+  (first, second) = (open_life(), open_tab("/"))
+  pick(first, "The crossing")
+  pick(second, "Walk on")
+  expect first.texts(css("h2")) == ["Walk on at the same pace"]
+}
+
+test "a saved life that can't be read gives way to a fresh start" {
+  tab = open_life(vows: `[{"deed":"hurry","when":"always"}]`)
+  expect tab.is_visible("Swear, and move in")
+}

@@ -1,0 +1,47 @@
+// An ordinary day, on which you choose whose door to go to.
+import ../rules/life { Life }
+import ../rules/occasion { Occasion }
+import ../story/calendar
+import ../story/phrases { capitalized, conditions, names_of }
+import ./parts { Faces, Heading, VowName, step_once }
+
+pub view Wandering(life: Life, offers: [Occasion]) {
+  <section class="story">
+    <Heading above={capitalized(calendar.date_of(life.days.size))} title="Where will you go?"/>
+    <p>{mood(life)}</p>
+    for index, offer in offers key index {
+      <button class="plain option invitation" on.click={step_once(:visit(index), event)}>
+        <Invitation life={life} offer={offer}/>
+      </button>
+    }
+  </section>
+}
+
+view Invitation(life: Life, offer: Occasion) {
+  live place = capitalized(offer.scene.host().place)
+
+  <strong>{offer.scene.title}</strong>
+  <Faces neighbors={offer.setting.present}/>
+  <small>"{@place}, {conditions(offer.setting)}. Seen by {names_of(offer.setting.present)}."</small>
+  <small class="trial">
+    if life.vows.first_where(vow => offer.tests(vow)) is some(vow) {
+      "Tests " <VowName vow={vow} life={life}/>
+    } else {
+      "No vow binds you here."
+    }
+  </small>
+}
+
+fn mood(life: Life) -> Str {
+  if life.days.is_empty() {
+    return "Nobody knows you yet, and the scooters miss you by inches. A vow only counts with those who see it kept."
+  }
+
+  match life.plans.count(plan => plan.stands()) {
+    0 => "Nobody is counting on you for anything. It's restful, in its way."
+    1..=4 => "One or two people have noticed something about you."
+    5..=9 => "The lane has begun to leave a gap in the shape of you."
+    10..=15 => "People give directions by you now. They no longer look up to check."
+    else => "It is hard to say, these days, where you end and the lane begins."
+  }
+}
