@@ -1,22 +1,26 @@
+import widgets/tooltips
 import ./draft
 import ./game
 import ./panels/deciding { Deciding }
 import ./panels/reflecting { Reflecting }
 import ./panels/swearing { Swearing }
 import ./panels/wandering { Wandering }
+import ./rules/life { Life }
 import ./story/playthrough { Playthrough }
 import ./street/street { Street }
+import ./street/tableau { Tableau, tableau_of }
+
+live tableau = match game.current {
+  some(playthrough) => tableau_of(playthrough)
+  none => Tableau { life: Life(draft.vows), setting: draft.preview }
+}
 
 view Page() {
   <div class="page" id="top">
     <header class="masthead"><h1>"Three Things I Never Do"</h1></header>
     <main>
       <div class="lane">
-        <Street
-          setting={draft.preview}
-          season={:autumn}
-          vows={game.current?.life.vows else draft.vows}
-        />
+        <Street tableau={@tableau} is_moving={true} on.visit={game.advance(:visit(value))}/>
       </div>
       if game.current is some(playthrough) {
         <Story key={game.steps_taken} playthrough={playthrough}/>
@@ -24,6 +28,7 @@ view Page() {
         <Swearing/>
       }
     </main>
+    <tooltips.Tooltips/>
   </div>
 }
 

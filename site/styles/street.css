@@ -86,3 +86,21 @@
 }
 
 .horn { fill: #ffd95e }
+
+.neighbor { transition: translate 1.1s ease-in-out, opacity 0.6s, visibility 0.6s }
+.neighbor.is-indoors { opacity: 0; visibility: hidden }
+
+.beckoning { cursor: pointer }
+.bubble { animation: bob 0.9s ease-in-out infinite alternate }
+.bubble path { fill: #fffaf0; stroke: #2c2321; stroke-width: 2 }
+.bubble circle { fill: #2c2321 }
+.beckoning:hover .bubble path { fill: #ffd95e }
+@keyframes bob { to { translate: 0 -6px } }
+
+.wave { fill: #6f7f74; stroke: #fff3; stroke-width: 2; animation: drift linear infinite }
+.wave:nth-child(odd) { fill: #5f7470 }
+.hour-night .wave { fill: #34506b }
+.hour-night .wave:nth-child(odd) { fill: #2a425c }
+@keyframes drift { to { translate: 120px 0 } }
+
+.is-still * { animation-play-state: paused !important }

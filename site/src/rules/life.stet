@@ -63,6 +63,17 @@ pub fn Life.at_risk(self, occasion: Occasion, choice: Choice) -> List<Plan> {
   @plans.filter(plan => plan.stands() and occasion.breaks(choice, plan.vow))
 }
 
+// Each plan that has ever rested on a vow, by its latest try.
+pub fn Life.latest_plans(self, vow: Vow) -> List<Plan> {
+  @plans.filter(plan => {
+    plan.vow == vow and not @plans.any(other => other.is_like(plan) and other.made > plan.made)
+  })
+}
+
+pub fn Life.times_kept(self, vow: Vow) -> Size { @days.count(day => day.keeps(vow)) }
+
+pub fn Life.times_broken(self, vow: Vow) -> Size { @days.count(day => day.breaks(vow)) }
+
 pub fn Life.made_on(self, day: Size) -> List<Plan> { @plans.filter(plan => plan.made == day) }
 
 pub fn Life.disturbed_on(self, day: Size) -> List<Plan> {

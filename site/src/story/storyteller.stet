@@ -35,16 +35,14 @@ fn unplayed_scenes(life: Life) -> List<Scene> {
 
 // The river rises when the most vows are in force, and on a wet night if that makes no difference.
 fn worst_flood(life: Life) -> Occasion {
-  worst = stagings(flood.scene(life.vows), :quang).max_by(
-    it => (
-      life.vows.count(vow => it.tests(vow)),
-      it.setting.is_raining,
-      Int(it.setting.hour),
-      not it.setting.is_market_day,
-    )
-  )
+  candidates = stagings(flood.scene(life.vows), :quang)
+  candidates.max_by(it => severity(it, life.vows)) else panic("the flood has no stagings")
+}
 
-  worst else panic("the flood has no stagings")
+fn severity(occasion: Occasion, vows: [Vow]) -> (Size, Bool, Int, Bool) {
+  setting = occasion.setting
+  in_force = vows.count(vow => occasion.tests(vow))
+  (in_force, setting.is_raining, Int(setting.hour), not setting.is_market_day)
 }
 
 fn seek_conflict(life: Life, scenes: [Scene], edit rng: Rng) -> Occasion? {

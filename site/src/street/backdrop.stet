@@ -68,6 +68,26 @@ pub view Market() {
   </g>
 }
 
+// The boat is drawn over the neighbors' legs, which puts them in it.
+pub view Flood(boat_x: Int) {
+  <g class="flood" aria-hidden="true">
+    <Wave level={ground + 8}/>
+    <path
+      d="M {boat_x - 138} 508 q 138 26 276 0 q -14 44 -60 46 h -156 q -46 -2 -60 -46"
+      fill="#7a4a2c"
+    />
+    for level in [548, 600, 660] { <Wave level={level}/> }
+  </g>
+}
+
+view Wave(level: Int) {
+  <path
+    class="wave"
+    style.animation-duration="{9000 - level * 8}ms"
+    d="M -120 {level} q 30 -10 60 0 {"t 60 0 ".repeat(19)} V {height} H -120 z"
+  />
+}
+
 pub view Rain() {
   <pattern id="raindrops" width="90" height="120" patternUnits="userSpaceOnUse">
     <path d="M 12 4 v 20 M 44 40 v 24 M 74 14 v 18 M 26 84 v 22 M 66 92 v 20" class="raindrop"/>

@@ -1,39 +1,77 @@
 // The picture of the lane, put together from back to front.
 import ../rules/neighbors { Neighbor }
-import ../rules/setting { Setting }
-import ../rules/vows { Vow }
-import ../story/calendar { Season }
+import ../story/calendar
 import ./backdrop
 import ./cords
 import ./houses
 import ./layout
 import ./people { Person }
+import ./tableau { Tableau }
 import ./traffic { Traffic }
 
-pub view Street(setting: Setting, season: Season, vows: [Vow]) {
+// `on.visit` sends the position of an invitation that was clicked.
+pub view Street(tableau: Tableau, is_moving: Bool, on.visit: Size) {
   <svg
-    class="street hour-{setting.hour.name} season-{season.name}"
-    class.is-raining={setting.is_raining}
+    class="street hour-{tableau.setting.hour.name} season-{calendar.season_of(tableau.day).name}"
+    class.is-raining={tableau.setting.is_raining}
+    class.is-still={not is_moving}
     viewBox="0 0 {layout.width} {layout.height}"
     role="group"
     aria-label="Tamarind Lane"
   >
-    <g aria-hidden="true">
-      <backdrop.Sky/>
-      <houses.Walls/>
-      <backdrop.Road/>
-      <cords.Poles/>
-      <backdrop.Dusk/>
-      <houses.Shopfronts/>
-      if setting.is_market_day { <backdrop.Market/> }
-    </g>
-    for position, vow in vows key position { <cords.Cord position={position} vow={vow}/> }
+    <Scenery is_market_day={tableau.setting.is_market_day}/>
+    for position, vow in tableau.life.vows key position {
+      <cords.Cord life={tableau.life} position={position} is_snapped={tableau.is_snapped(vow)}/>
+    }
     for neighbor in Neighbor.all {
-      <g transform="translate({layout.house_middle(neighbor) + 10} {layout.kerb - 10})">
+      <g
+        class="neighbor"
+        class.is-indoors={not tableau.is_outdoors(neighbor)}
+        style.translate="{tableau.x_of(neighbor)}px {layout.kerb - 10}px"
+        role="img"
+        aria-label={neighbor.called}
+        data-tip={neighbor.called}
+      >
         <Person neighbor={neighbor}/>
       </g>
     }
-    <Traffic trust={0.1} is_moving={true} has_walker={true}/>
-    if setting.is_raining { <backdrop.Rain/> }
+    if tableau.is_flooded {
+      <backdrop.Flood boat_x={tableau.x_of(:mai) + 18}/>
+    } else {
+      <Traffic trust={tableau.trust()} is_moving={is_moving} has_walker={not tableau.is_funeral}/>
+    }
+    for index, host in tableau.invitations key host {
+      <Beckoning host={host} on.pick={on.visit(index)}/>
+    }
+    if tableau.setting.is_raining { <backdrop.Rain/> }
   </svg>
+}
+
+view Scenery(is_market_day: Bool) {
+  <g aria-hidden="true">
+    <cords.Glow/>
+    <backdrop.Sky/>
+    <houses.Walls/>
+    <backdrop.Road/>
+    <cords.Poles/>
+    <backdrop.Dusk/>
+    <houses.Shopfronts/>
+    if is_market_day { <backdrop.Market/> }
+  </g>
+}
+
+// A shortcut for the pointer. The story's own buttons lead to the same doors.
+view Beckoning(host: Neighbor, on.pick) {
+  <g
+    class="beckoning"
+    transform="translate({layout.house_middle(host) + 10} 460)"
+    role="presentation"
+    on.click={if event.click_count <= 1 { on.pick() }}
+  >
+    <rect x="-50" y="-50" width="100" height="135" fill="transparent"/>
+    <g class="bubble">
+      <path d="M -14 -40 h 28 a 14 14 0 0 1 0 28 h -7 l -7 10 l -7 -10 h -7 a 14 14 0 0 1 0 -28"/>
+      for x in [-11, 0, 11] { <circle cx={x} cy="-26" r="3"/> }
+    </g>
+  </g>
 }

@@ -1,0 +1,50 @@
+import test_tabs { BrowserTab, css }
+import ../player { after_days, open_life, pick }
+
+with test_tabs
+
+fn outdoors(tab: BrowserTab) -> List<Text> {
+  names: List<Text> = ["Auntie Lan", "Mr. Quang", "Mai", "Duc", "Dr. Hanh", "Bi"]
+  names.filter(name => tab.count(css(".neighbor:not(.is-indoors)[aria-label='{name}']")) == 1)
+}
+
+// How many lit lanterns, dark lanterns and knots a cord has.
+fn hanging(tab: BrowserTab, position: Int) -> List<Int> {
+  [".is-lit", ".lantern:not(.is-lit)", ".knot"].map(
+    part => tab.count(css(".cord.vow-{position} {part}"))
+  )
+}
+
+test "a speech bubble leads to its door, where only the witnesses are outdoors" {
+  tab = open_life()
+  expect outdoors(tab).size == 6 and tab.count(css(".beckoning")) == 3
+  tab.click(css(".beckoning[transform='translate(564 460)']"))
+  expect tab.texts(css("h2")) == ["The crossing"]
+  expect outdoors(tab) == ["Duc", "Bi"] and tab.count(css(".beckoning")) == 0
+}
+
+test "a lantern hangs on its vow's cord, over its maker's house" {
+  tab = after_days(3)
+  deliveries = `.cord.vow-0 [transform^="translate(428 "] > .stake.is-lit`
+  expect tab.attribute(css(deliveries), "aria-label") == "Mai's deliveries"
+  expect [hanging(tab, 0), hanging(tab, 1), hanging(tab, 2)] == [[4, 0, 0], [2, 0, 0], [0, 0, 0]]
+}
+
+test "a break snaps one cord and puts out its lanterns, and then leaves a knot" {
+  tab = after_days(5)
+  pick(tab, "Dash for the kitchen")
+  expect tab.count(css(".is-snapped")) == 1 and tab.count(css(".vow-0.is-snapped")) == 1
+  expect [hanging(tab, 0), hanging(tab, 1), hanging(tab, 2)] == [[0, 7, 0], [2, 0, 0], [5, 0, 0]]
+  tab.click("Go on")
+  expect tab.count(css(".is-snapped")) == 0 and hanging(tab, 0) == [0, 7, 1]
+}
+
+test "a plan that's made again relights its old lantern" {
+  expect hanging(after_days(8), 0) == [3, 5, 1]
+}
+
+test "the flood clears the road" {
+  expect after_days(14).count(css(".scooter")) == 13
+  tab = after_days(15)
+  expect tab.count(css(".scooter")) == 0 and tab.count(css(".flood")) == 1
+}
