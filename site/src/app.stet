@@ -1,7 +1,9 @@
+import widgets/toasts
 import widgets/tooltips
 import ./draft
 import ./game
 import ./panels/deciding { Deciding }
+import ./panels/mourning { Mourning }
 import ./panels/reflecting { Reflecting }
 import ./panels/swearing { Swearing }
 import ./panels/wandering { Wandering }
@@ -28,6 +30,7 @@ view Page() {
         <Swearing/>
       }
     </main>
+    <toasts.ToastList/>
     <tooltips.Tooltips/>
   </div>
 }
@@ -37,6 +40,6 @@ view Story(playthrough: Playthrough) {
     :wandering(offers) => <Wandering life={playthrough.life} offers={offers}/>
     :deciding(occasion) => <Deciding life={playthrough.life} occasion={occasion}/>
     :reflecting(day) => <Reflecting life={playthrough.life} day={day}/>
-    :mourned => <p>"The end."</p>
+    :mourned => <Mourning life={playthrough.life}/>
   }
 }

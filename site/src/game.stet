@@ -30,4 +30,7 @@ pub fn advance(step: Step) {
   })
 }
 
-pub fn forget() { @store.set(Saved {}) }
+pub fn start_over() {
+  @store.set(Saved {})
+  Window.scroll_to("top")
+}

@@ -4,12 +4,11 @@
 .story h2 { font: 600 2rem / 1.12 var(--serif); outline: none }
 .story > p { font: 1.13rem / 1.5 var(--serif) }
 .story .note { color: var(--faint); font: 0.875rem / 1.4 var(--font-sans) }
-.story button.primary { min-height: 2.75rem; padding-inline: 1.4rem }
+.story :is(.row, .onward) button { min-height: 2.75rem; padding-inline: 1.3rem }
 
 @keyframes arrive { from { opacity: 0; translate: 0 0.5rem } }
 
 .swearing { gap: 0.8rem }
-.swearing .row button { min-height: 2.75rem }
 .swearing label small { display: inline; font-weight: 400 }
 
 .vow-builder {

@@ -29,6 +29,11 @@ pub fn Plan.is_like(self, other: Plan) -> Bool {
   @neighbor == other.neighbor and @vow == other.vow and @depth == other.depth
 }
 
+// In the order that their lanterns hang, from left to right.
+pub fn by_house(plans: [Plan]) -> List<Plan> {
+  plans.sorted_by(plan => (Int(plan.neighbor), Int(plan.depth)))
+}
+
 pub type Life {
   pub readonly vows: Vows,
   pub readonly days: List<Day> = [],

@@ -1,0 +1,16 @@
+import ../rules/examples { doing }
+
+test "a vow that nobody saw, and one that was only broken, held nothing up" {
+  var life = Life([Vow { deed: :hurry }, Vow { deed: :lie }, Vow { deed: :shout }])
+  life.live_through(doing(:lie, :shout, [:bi]))
+  eulogy = eulogy_for("", life)
+  nothing = "None of us ever built anything on it. Perhaps that one was just for you."
+
+  expect eulogy.title == "For our neighbor" and eulogy.closing.size == 1
+  expect eulogy.opening.contains("so quietly")
+  expect eulogy.passages.flat_map(part => part.paragraphs) == [
+    "We never saw you keep it. You never broke it. {nothing}",
+    "We never saw you keep it. You broke it in your first autumn. {nothing}",
+    "We saw you keep it once. You never broke it. At the end it was holding up Bi's report card.",
+  ]
+}
