@@ -3,6 +3,7 @@ import widgets/tooltips
 import ./draft
 import ./game
 import ./panels/deciding { Deciding }
+import ./panels/ledger { Ledger }
 import ./panels/mourning { Mourning }
 import ./panels/reflecting { Reflecting }
 import ./panels/swearing { Swearing }
@@ -23,6 +24,11 @@ view Page() {
     <main>
       <div class="lane">
         <Street tableau={@tableau} is_moving={true} on.visit={game.advance(:visit(value))}/>
+        if game.current is some(playthrough) {
+          <Ledger life={playthrough.life}/>
+        } else {
+          <Legend/>
+        }
       </div>
       if game.current is some(playthrough) {
         <Story key={game.steps_taken} playthrough={playthrough}/>
@@ -33,6 +39,13 @@ view Page() {
     <toasts.ToastList/>
     <tooltips.Tooltips/>
   </div>
+}
+
+view Legend() {
+  <p class="legend">
+    "Each vow is a cord over the lane. When a neighbor builds a plan on one, they hang a lantern "
+    "from it. Break the vow, and its lanterns go out."
+  </p>
 }
 
 view Story(playthrough: Playthrough) {

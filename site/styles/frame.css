@@ -26,12 +26,16 @@ html, body { background: var(--paper); color: var(--ink) }
 }
 
 .lane { position: sticky; top: 1rem; display: grid; gap: 0.75rem }
+.legend { margin: 0; color: var(--faint); font: italic 1rem / 1.4 var(--serif); text-align: center; text-wrap: balance }
 
 @media (max-width: 56rem) {
   .page { padding: 0 1rem 2rem }
   .masthead h1 { font-size: 1.15rem }
   .page > main { grid-template-columns: minmax(0, 1fr); gap: 1.25rem }
-  .lane { position: relative; top: 0 }
+
+  /* In one column, the story comes straight after the picture. */
+  .lane { display: contents }
+  .ledger, .legend { order: 1 }
 }
 
 /* Each vow has one color for its cord and lanterns, and a stronger one for text. */
