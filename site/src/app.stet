@@ -1,9 +1,11 @@
+import widgets/dialog
 import widgets/toasts
 import widgets/tooltips
 import ./draft
 import ./game
 import ./panels/deciding { Deciding }
 import ./panels/ledger { Ledger }
+import ./panels/masthead { Masthead }
 import ./panels/mourning { Mourning }
 import ./panels/reflecting { Reflecting }
 import ./panels/swearing { Swearing }
@@ -13,6 +15,8 @@ import ./story/playthrough { Playthrough }
 import ./street/street { Street }
 import ./street/tableau { Tableau, tableau_of }
 
+var is_moving = not Window.matches_media("(prefers-reduced-motion: reduce)")
+
 live tableau = match game.current {
   some(playthrough) => tableau_of(playthrough)
   none => Tableau { life: Life(draft.vows), setting: draft.preview }
@@ -20,10 +24,10 @@ live tableau = match game.current {
 
 view Page() {
   <div class="page" id="top">
-    <header class="masthead"><h1>"Three Things I Never Do"</h1></header>
+    <Masthead is_moving={edit @is_moving}/>
     <main>
       <div class="lane">
-        <Street tableau={@tableau} is_moving={true} on.visit={game.advance(:visit(value))}/>
+        <Street tableau={@tableau} is_moving={@is_moving} on.visit={game.advance(:visit(value))}/>
         if game.current is some(playthrough) {
           <Ledger life={playthrough.life}/>
         } else {
@@ -36,6 +40,7 @@ view Page() {
         <Swearing/>
       }
     </main>
+    <dialog.ConfirmDialog/>
     <toasts.ToastList/>
     <tooltips.Tooltips/>
   </div>

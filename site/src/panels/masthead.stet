@@ -1,0 +1,77 @@
+// The bar along the top: the title, the seasons of your life, and the page's two controls.
+import icons { Icon }
+import widgets/dialog
+import ../game
+import ../rules/life { Day, Life }
+import ../story/calendar
+import ../story/phrases { capitalized }
+import ../story/playthrough { Playthrough }
+
+action ask_to_start_over() {
+  skip if running
+
+  is_sure = await dialog.confirm(
+    "Leave the lane?",
+    detail: "This life will be forgotten, and you'll choose three new vows.",
+    accept: "Leave",
+    decline: "Stay",
+    is_destructive: true,
+  )
+
+  if is_sure { game.start_over() }
+}
+
+pub view Masthead(edit is_moving: Bool) {
+  live motion_label = if @is_moving { "Pause the street" } else { "Play the street" }
+
+  <header class="masthead">
+    <h1>"Three Things I Never Do"</h1>
+    if game.current is some(playthrough) {
+      <Seasons playthrough={playthrough}/>
+      <button
+        class="ghost icon"
+        aria-label="Start over"
+        data-tip="Start over"
+        on.click={ask_to_start_over()}
+      >
+        <Icon name={icons.rotate_ccw}/>
+      </button>
+    }
+    <button
+      class="ghost icon"
+      aria-label={@motion_label}
+      data-tip={@motion_label}
+      on.click={@is_moving = not @is_moving}
+    >
+      <Icon name={if @is_moving { icons.pause } else { icons.play }}/>
+    </button>
+  </header>
+}
+
+view Seasons(playthrough: Playthrough) {
+  <ol class="seasons" aria-label="Your seasons on the lane">
+    for index in 0..calendar.days_in_a_life {
+      <li aria-current={if index == playthrough.today() { "step" } else { "false" }}>
+        if playthrough.life.days.get(index) is some(day) {
+          <Bead life={playthrough.life} day={day} date={calendar.date_of(index)}/>
+        }
+      </li>
+    }
+  </ol>
+}
+
+// A cross in the color of the vow that was broken that season, or a dot for one that was kept.
+view Bead(life: Life, day: Day, date: Str) {
+  live broken = life.vows.find_where(vow => day.breaks(vow))
+  live kept = life.vows.find_where(vow => day.keeps(vow))
+  live caption = "{capitalized(date)}: {day.occasion.scene.title}"
+
+  <span
+    class="bead"
+    class.is-broken={@broken is not none}
+    data-vow={if @broken is none { @kept } else { @broken }}
+    role="img"
+    aria-label={@caption}
+    data-tip={@caption}
+  ></span>
+}

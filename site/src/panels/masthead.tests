@@ -1,0 +1,42 @@
+import test_tabs { BrowserTab, css, open_tab, wait }
+import ../player { after_days }
+
+with test_tabs
+
+test "the seasons show which vow was kept or broken in each" {
+  tab = after_days(6)
+  beads = List.filled_by(6, index => {
+    tab.attribute(css(".seasons li:nth-child({index + 1}) .bead"), "data-vow") else "none"
+  })
+
+  expect beads == ["1", "0", "0", "0", "2", "0"] and tab.count(css(".bead")) == 6
+  expect tab.attribute(css(".bead.is-broken"), "aria-label") == "Your second winter: The cake"
+  expect tab.attribute(css(".seasons li:nth-child(7)"), "aria-current") == "step"
+}
+
+test "a life is only forgotten once you've said that you're sure" {
+  tab = after_days(2)
+  tab.click("Start over")
+  tab.click("Stay")
+  expect tab.count(css(".lantern")) == 4
+  tab.click("Start over")
+  tab.click("Leave")
+  tab.reload()
+  expect tab.is_visible("Swear, and move in") and tab.count(css(".lantern")) == 0
+}
+
+fn moves_in_a_second(tab: BrowserTab) -> Bool {
+  walker = css("g:has(> .walker)")
+  before = tab.attribute(walker, "transform")
+  wait(1s)
+  tab.attribute(walker, "transform") != before
+}
+
+test "the street can be paused and played" {
+  tab = open_tab("/")
+  expect moves_in_a_second(tab)
+  tab.click("Pause the street")
+  expect not moves_in_a_second(tab)
+  tab.click("Play the street")
+  expect moves_in_a_second(tab)
+}
