@@ -89,6 +89,7 @@
 
 .neighbor { transition: translate 1.1s ease-in-out, opacity 0.6s, visibility 0.6s }
 .neighbor.is-indoors { opacity: 0; visibility: hidden }
+.is-solemn .smile { transform-box: fill-box; transform-origin: center; scale: 1 -0.6 }
 
 .beckoning { cursor: pointer }
 .bubble { animation: bob 0.9s ease-in-out infinite alternate }

@@ -1,6 +1,9 @@
 // A life on the lane lasts four years, and the story tells of one day in each season.
 pub const days_in_a_life = 16
 
+// The funeral is in the spring after that.
+pub const funeral_day = days_in_a_life + 2
+
 pub type Season = autumn | winter | spring | summer
 
 const ordinals: List<Text> = ["first", "second", "third", "last"]

@@ -1,5 +1,5 @@
 // The sky, the road and the weather. Their colors change with the hour, in street.css.
-import ./layout { ground, height, kerb, width }
+import ./layout { boat_x, ground, height, kerb, width }
 
 pub view Sky() {
   <linearGradient id="sky" x2="0" y2="1">
@@ -69,7 +69,7 @@ pub view Market() {
 }
 
 // The boat is drawn over the neighbors' legs, which puts them in it.
-pub view Flood(boat_x: Int) {
+pub view Flood() {
   <g class="flood" aria-hidden="true">
     <Wave level={ground + 8}/>
     <path

@@ -9,6 +9,8 @@ pub const house_width = 148
 pub const ground = 520
 pub const kerb = 552
 
+pub const boat_x = 470
+
 pub fn house_left(neighbor: Neighbor) -> Int { 36 + Int(neighbor) * house_width }
 
 pub fn house_middle(neighbor: Neighbor) -> Int { house_left(neighbor) + house_width / 2 }

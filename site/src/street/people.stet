@@ -22,7 +22,7 @@ pub view Person(neighbor: Neighbor) {
     <circle cy="-62" r="11" class="skin"/>
     <path d="M -11.5 -61 a 11.5 13 0 0 1 23 0 q -5 -3 -8 -8 q -6 6 -15 8" fill={@look.hair}/>
     <path d="M -4 -61 v 0.5 M 4 -61 v 0.5" class="line" stroke="#2a2024" stroke-width="2.2"/>
-    <path d="M -2.5 -56 q 2.5 1.8 5 0" class="line" stroke="#9a5540" stroke-width="1.2"/>
+    <path d="M -2.5 -56 q 2.5 1.8 5 0" class="line smile" stroke="#9a5540" stroke-width="1.2"/>
     <Trademark neighbor={neighbor}/>
   </g>
 }

@@ -14,6 +14,7 @@ pub view Street(tableau: Tableau, is_moving: Bool, on.visit: Size) {
   <svg
     class="street hour-{tableau.setting.hour.name} season-{calendar.season_of(tableau.day).name}"
     class.is-raining={tableau.setting.is_raining}
+    class.is-solemn={tableau.is_flooded or tableau.is_funeral}
     class.is-still={not is_moving}
     viewBox="0 0 {layout.width} {layout.height}"
     role="group"
@@ -30,13 +31,13 @@ pub view Street(tableau: Tableau, is_moving: Bool, on.visit: Size) {
         style.translate="{tableau.x_of(neighbor)}px {layout.kerb - 10}px"
         role="img"
         aria-label={neighbor.called}
-        data-tip={neighbor.called}
+        data-tip="{neighbor.called}. {neighbor.about}"
       >
         <Person neighbor={neighbor}/>
       </g>
     }
     if tableau.is_flooded {
-      <backdrop.Flood boat_x={tableau.x_of(:mai) + 18}/>
+      <backdrop.Flood/>
     } else {
       <Traffic trust={tableau.trust()} is_moving={is_moving} has_walker={not tableau.is_funeral}/>
     }

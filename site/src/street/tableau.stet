@@ -33,7 +33,7 @@ pub fn tableau_of(playthrough: Playthrough) -> Tableau {
     :reflecting(lived) => during(lived.occasion, life, day)
     :mourned => Tableau {
       life,
-      day,
+      day: calendar.funeral_day,
       setting: Setting { hour: :night, present: Neighbor.all },
       gathering: layout.width / 2,
       is_funeral: true,
@@ -42,14 +42,9 @@ pub fn tableau_of(playthrough: Playthrough) -> Tableau {
 }
 
 fn during(occasion: Occasion, life: Life, day: Size) -> Tableau {
-  gathering = layout.house_middle(occasion.scene.host())
-  Tableau {
-    life,
-    day,
-    setting: occasion.setting,
-    gathering,
-    is_flooded: calendar.is_flood_day(day),
-  }
+  is_flooded = calendar.is_flood_day(day)
+  gathering = if is_flooded { layout.boat_x } else { layout.house_middle(occasion.scene.host()) }
+  Tableau { life, day, setting: occasion.setting, gathering, is_flooded }
 }
 
 pub fn Tableau.is_outdoors(self, neighbor: Neighbor) -> Bool {
@@ -58,16 +53,21 @@ pub fn Tableau.is_outdoors(self, neighbor: Neighbor) -> Bool {
 
 // A cord hangs in two pieces on the day that its vow is broken, and is knotted by the next.
 pub fn Tableau.is_snapped(self, vow: Vow) -> Bool {
-  not @is_funeral and @life.days.get(@day) is some(today) and today.breaks(vow)
+  @life.days.get(@day) is some(today) and today.breaks(vow)
 }
 
 // Those who gather stand side by side, in the order of their houses.
 pub fn Tableau.x_of(self, neighbor: Neighbor) -> Int {
-  crowd = Neighbor.all.filter(it => @setting.present.has(it))
+  crowd = Neighbor.all.filter(it => @setting.present.has(it) and not @is_stranded(it))
   (some(middle), some(place)) =
     (@gathering, crowd.find(neighbor)) else return layout.house_middle(neighbor) + 10
 
   middle + 18 * (2 * place + 1 - crowd.size)
+}
+
+// Mr. Quang stays in his shop until you've got him out.
+fn Tableau.is_stranded(self, neighbor: Neighbor) -> Bool {
+  @is_flooded and neighbor == :quang and @life.days.size == @day
 }
 
 // From 0 for a stranger to 1 for someone whom the whole lane counts on.
