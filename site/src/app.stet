@@ -22,6 +22,14 @@ live tableau = match game.current {
   none => Tableau { life: Life(draft.vows), setting: draft.preview }
 }
 
+// On a small screen, each new stage would otherwise open partway down.
+task return_to_top {
+  restart on game.steps_taken
+
+  await next_draw()
+  Window.scroll_to("top")
+}
+
 view Page() {
   <div class="page" id="top">
     <Masthead is_moving={edit @is_moving}/>
@@ -35,7 +43,7 @@ view Page() {
         }
       </div>
       if game.current is some(playthrough) {
-        <Story key={game.steps_taken} playthrough={playthrough}/>
+        <Story key={game.steps_taken else 0} playthrough={playthrough}/>
       } else {
         <Swearing/>
       }

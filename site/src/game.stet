@@ -13,7 +13,7 @@ live store = storage.slot("life", Saved {})
 pub live current =
   @store.value.game.map(game => Playthrough(game.vows, game.seed, steps: game.steps))
 
-pub live steps_taken = @store.value.game?.steps.size else 0
+pub live steps_taken = @store.value.game?.steps.size
 pub live name = @store.value.game?.name else ""
 
 pub fn begin(chosen_name: Str, vows: Vows) {
@@ -30,7 +30,4 @@ pub fn advance(step: Step) {
   })
 }
 
-pub fn start_over() {
-  @store.set(Saved {})
-  Window.scroll_to("top")
-}
+pub fn start_over() { @store.set(Saved {}) }

@@ -1,6 +1,6 @@
 // A scene, with what you can do in it and what each choice would disturb.
 import icons { Icon }
-import ../rules/life { Life }
+import ../rules/life { Life, by_house }
 import ../rules/occasion { Choice, Occasion }
 import ../story/calendar
 import ../story/hopes { hope_of }
@@ -53,7 +53,7 @@ view Consequences(life: Life, occasion: Occasion, choice: Choice) {
 }
 
 fn warning(life: Life, occasion: Occasion, choice: Choice) -> Text {
-  names = life.at_risk(occasion, choice).map(plan => hope_of(plan).name)
+  names = by_house(life.at_risk(occasion, choice)).map(plan => hope_of(plan).name)
   if names.is_empty() { return "Nobody is counting on it just now." }
   "Disturbs {names.size.with_noun("plan", "plans")}: {listed(names)}."
 }

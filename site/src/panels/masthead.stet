@@ -51,7 +51,8 @@ pub view Masthead(edit is_moving: Bool) {
 view Seasons(playthrough: Playthrough) {
   <ol class="seasons" aria-label="Your seasons on the lane">
     for index in 0..calendar.days_in_a_life {
-      <li aria-current={if index == playthrough.today() { "step" } else { "false" }}>
+      is_today = index == playthrough.today() and playthrough.stage != :mourned
+      <li aria-current={if is_today { "step" } else { "false" }}>
         if playthrough.life.days.get(index) is some(day) {
           <Bead life={playthrough.life} day={day} date={calendar.date_of(index)}/>
         }

@@ -47,7 +47,7 @@ view VowRemembered(life: Life, passage: Passage) {
       <figure>
         <Portrait neighbor={tribute.speaker}/>
         <blockquote>{tribute.words}</blockquote>
-        <figcaption>{tribute.speaker.called}</figcaption>
+        <figcaption>"{tribute.speaker.called}, on {tribute.subject}"</figcaption>
       </figure>
     }
   </section>

@@ -28,7 +28,13 @@ test "the eulogy tells what rested on each vow" {
 
 test "only those whose stakes still stand give a tribute" {
   tab = after_days(16)
-  expect tab.texts(css("figcaption")) == ["Mr. Quang", "Bi", "Auntie Lan", "Duc", "Dr. Hanh"]
+  expect tab.texts(css("figcaption")) == [
+    "Auntie Lan, on her own blend",
+    "Mr. Quang, on his open door",
+    "Duc, on his dry year",
+    "Dr. Hanh, on her waiting room",
+    "Bi, on her first business",
+  ]
   expect tab.has_text(css("figure", showing: "Bi"), "ninety per cent of my revenue")
 }
 

@@ -13,9 +13,7 @@ pub fn position_of(vow: Vow, life: Life) -> Size {
 
 // The second half of a double click would land on whatever the next screen has in the same place.
 pub fn step_once(step: Step, click: PointerEvent) {
-  if click.click_count > 1 { return }
-  game.advance(step)
-  Window.scroll_to("top")
+  if click.click_count <= 1 { game.advance(step) }
 }
 
 // It takes the focus, so that a keyboard or a screen reader starts each screen from the top.

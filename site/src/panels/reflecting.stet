@@ -1,5 +1,6 @@
 // What came of a choice: the plans that it disturbed, and those that it began.
 import ../rules/life { Day, Life, Plan }
+import ../rules/neighbors { Neighbor }
 import ../rules/vows { Vow }
 import ../story/calendar
 import ../story/hopes { hope_of }
@@ -39,8 +40,10 @@ view Broken(life: Life, vow: Vow, plans: [Plan]) {
   <div class="news broken">
     <h3><b class="breaks">"Broken "</b><VowName vow={vow} life={life}/></h3>
     <ul>
-      for index, plan in plans key index {
-        <li><Portrait neighbor={plan.neighbor}/><span>{hope_of(plan).upset}</span></li>
+      for neighbor in Neighbor.all {
+        upsets = plans.filter(plan => plan.neighbor == neighbor).map(plan => hope_of(plan).upset)
+        if upsets.is_empty() { continue }
+        <li><Portrait neighbor={neighbor}/><span>{upsets.join(" ")}</span></li>
       }
     </ul>
     <p class="note">
@@ -69,6 +72,12 @@ view Kept(life: Life, day: Day, vow: Vow, plans: [Plan]) {
         </li>
       }
     </ul>
+    if @fresh.size == life.plans.size {
+      <p class="note">
+        "Look up: each of them has hung a lantern from your vow. If they see it kept again, they'll "
+        "stake something bigger on it."
+      </p>
+    }
     if not @unsurprised.is_empty() {
       <p class="note">"{names_of(@unsurprised)} already depended on it, and never doubted you."</p>
     }

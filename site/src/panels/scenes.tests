@@ -14,6 +14,17 @@ test "a door says who will see, and which vow it tests" {
   ]
 }
 
+test "the lanterns are explained once, when the first ones go up" {
+  tab = open_life()
+  pick(tab, "The ninth cup")
+  pick(tab, "Take the ninth cup")
+  expect tab.has_text(css(".kept"), "Look up")
+  tab.click("Go on")
+  pick(tab, "The lottery ticket")
+  pick(tab, "Follow it")
+  expect not tab.has_text(css(".kept"), "Look up")
+}
+
 test "a first sighting makes a habit, and a second makes a stake" {
   tab = after_days(2)
   pick(tab, "The crossing")

@@ -44,8 +44,8 @@ pub const all: List<Scene> = [
         label: "Dash for the kitchen",
         deed: :hurry,
         outcome: """
-          You cover ten steps in four. The cake is a little to the left of where it was. "Who was
-          that?" says Mr. Quang. "It looked like somebody I know, but faster."
+          You cover ten steps in four. The cake is a little to the left of where it was. “Who was
+          that?” says Mr. Quang. “It looked like somebody I know, but faster.”
           """,
       },
       Choice {
@@ -72,7 +72,7 @@ pub const all: List<Scene> = [
         deed: :hurry,
         outcome: """
           You didn't know your knees still had it in them. The lorry gets the kite. Bi, under your
-          arm, says in a small voice, "You ran."
+          arm, says in a small voice, “You ran.”
           """,
       },
       Choice {
@@ -98,7 +98,7 @@ pub const all: List<Scene> = [
         label: "Take the stairs two at a time",
         deed: :hurry,
         outcome: """
-          You are back before the cuckoo has finished complaining. "A peppermint," Mr. Quang tells
+          You are back before the cuckoo has finished complaining. “A peppermint,” Mr. Quang tells
           the crowd, pink again. They aren't listening. They are all staring at you.
           """,
       },
@@ -144,7 +144,7 @@ pub const all: List<Scene> = [
     cast: [:lan, :duc],
     text: """
       The landlord wants Duc out, and says he has been sleeping in the garage. He has. By old custom
-      Auntie Lan pours for each witness, who either says "It isn't so" and drinks, or leaves the cup
+      Auntie Lan pours for each witness, who either says “It isn't so” and drinks, or leaves the cup
       and says nothing. Five cups are empty. Yours is the sixth.
       """,
     choices: [
@@ -214,7 +214,7 @@ pub const all: List<Scene> = [
         label: "Put your hand over the cup",
         deed: :refuse_tea,
         outcome: """
-          A drop lands on your knuckles. "I see," says Auntie Lan, and puts the blue pot back on the
+          A drop lands on your knuckles. “I see,” says Auntie Lan, and puts the blue pot back on the
           highest shelf. Under the scooter, someone breathes out.
           """,
       },
@@ -241,7 +241,7 @@ pub const all: List<Scene> = [
         label: "Say you can't stay",
         deed: :refuse_tea,
         outcome: """
-          "Of course," she says, in her clinic voice. You meet the ferry on the minute. Passing her
+          “Of course,” she says, in her clinic voice. You meet the ferry on the minute. Passing her
           window on the way home, you see both cups, still full.
           """,
       },
@@ -279,15 +279,15 @@ pub const all: List<Scene> = [
     cast: [:mai, :duc],
     text: """
       For a year somebody has been leaving jasmine on Mai's shutter. It is Duc, who told you in
-      confidence and then had to lie down. Now Mai puts down her ladle. "It's Duc, isn't it? If you
-      say nothing, I'll know that it is."
+      confidence and then had to lie down. Now Mai puts down her ladle. “It's Duc, isn't it? If you
+      say nothing, I'll know that it is.”
       """,
     choices: [
       Choice {
         label: "Say it's the postman",
         deed: :lie,
         outcome: """
-          "Oh," says Mai, and you hear that she had hoped otherwise. The postman, when asked, turns
+          “Oh,” says Mai, and you hear that she had hoped otherwise. The postman, when asked, turns
           out to be allergic to jasmine.
           """,
       },
@@ -307,7 +307,7 @@ pub const all: List<Scene> = [
     text: """
       You promised to be at the pagoda when Mr. Quang lights the incense for his wife. The footbridge
       is closed to all but medical staff, and the long way round takes an hour. The guard sees you
-      beside Dr. Hanh. "Are you a doctor too?"
+      beside Dr. Hanh. “Are you a doctor too?”
       """,
     choices: [
       Choice {
@@ -341,7 +341,7 @@ pub const all: List<Scene> = [
         label: "Shout them down",
         deed: :shout,
         outcome: """
-          You say "SHAME" once, and a shutter falls off. They go home. The box turns up under the
+          You say “SHAME” once, and a shutter falls off. They go home. The box turns up under the
           abbot's own laundry, but it is your voice that people talk about.
           """,
       },

@@ -6,7 +6,7 @@ import ./calendar
 import ./hopes { hope_of, tribute_for }
 import ./phrases { listed }
 
-pub data Tribute { key speaker: Neighbor, words: Text }
+pub data Tribute { key speaker: Neighbor, subject: Text, words: Text }
 pub data Passage { vow: Vow, paragraphs: List<Text>, tributes: List<Tribute> }
 pub data Eulogy { title: Text, opening: Text, passages: List<Passage>, closing: List<Text> }
 
@@ -31,7 +31,7 @@ table manner_of_going(deed: Deed) -> Str {
 fn opening(life: Life) -> Text {
   strongest = life.vows.max_by(vow => life.resting_on(vow).size) else panic("there are no vows")
   "You died in the spring after the flood, {manner_of_going(strongest.deed)}. "
-    + "We never found out much about what you did. But we knew three things that you didn't."
+    + "We never found out much about what you did. We knew you by what you didn't do."
 }
 
 fn passage(life: Life, vow: Vow) -> Passage {
@@ -42,8 +42,14 @@ fn passage(life: Life, vow: Vow) -> Passage {
   if not lost.is_empty() { paragraphs.push(what_fell(lost)) }
 
   stakes = standing.filter(plan => plan.depth == :stake)
-  tributes = stakes.map(plan => Tribute { speaker: plan.neighbor, words: tribute_for(plan) })
-  Passage { vow, paragraphs, tributes }
+  Passage { vow, paragraphs, tributes: by_house(stakes).map(tribute) }
+}
+
+// The subject reads as in "her first business".
+fn tribute(plan: Plan) -> Tribute {
+  speaker = plan.neighbor
+  subject = hope_of(plan).name.replace("{speaker.called}'s", speaker.possessive)
+  Tribute { speaker, subject, words: tribute_for(plan) }
 }
 
 fn record(life: Life, vow: Vow) -> Text {
@@ -95,7 +101,7 @@ pub fn Eulogy.written_out(self) -> Text {
   for part in @passages {
     paragraphs.push("“{part.vow.sworn()}.”")
     paragraphs += part.paragraphs
-    paragraphs += part.tributes.map(it => "{it.speaker.called} said, “{it.words}”")
+    paragraphs += part.tributes.map(it => "{it.speaker.called}, on {it.subject}: “{it.words}”")
   }
 
   (paragraphs + @closing).map(paragraph => paragraph.replace("\n", " ")).join("\n\n")

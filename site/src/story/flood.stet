@@ -83,7 +83,7 @@ fn way_by(deed: Deed) -> Way {
         label: "Tell him that she loves him",
         deed,
         outcome: """
-          There is a long quiet. "Since when?" says the door. You tell it. He comes out with his
+          There is a long quiet. “Since when?” says the door. You tell it. He comes out with his
           hair combed, and in the boat Auntie Lan covers her face.
           """,
       },

@@ -7,8 +7,8 @@ pub const scenes: List<Scene> = [
     cast: [:quang],
     text: """
       You told Mr. Quang that you'd hold the ladder at ten past. On the way, a taxi stops at the
-      lights, and in it is someone you nearly married. The window comes down. "I have half an hour
-      before my train. Get in."
+      lights, and in it is someone you nearly married. The window comes down. “I have half an hour
+      before my train. Get in.”
       """,
     choices: [
       Choice {

@@ -34,8 +34,8 @@ pub const scenes: List<Scene> = [
     cast: [:hanh],
     text: """
       You have never seen the sea, and you have a ticket. The bus is at the end of the lane with its
-      door open and its engine running. "Go on," calls Dr. Hanh from her step. "Your heart will
-      stand it. I've listened."
+      door open and its engine running. “Go on,” calls Dr. Hanh from her step. “Your heart will
+      stand it. I've listened.”
       """,
     choices: [
       Choice {
@@ -51,7 +51,7 @@ pub const scenes: List<Scene> = [
         price: "a day at the sea",
         outcome: """
           You arrive in time to stand in its exhaust. Dr. Hanh, who has been counting your steps
-          against her watch, says, "Remarkable. Not one extra."
+          against her watch, says, “Remarkable. Not one extra.”
           """,
       },
     ],
@@ -70,7 +70,7 @@ pub const scenes: List<Scene> = [
         price: "four winning numbers",
         outcome: """
           It waits for you twice, and then goes down the drain. Mai has watched the whole thing with
-          her ladle in the air. "Not even for that," she says.
+          her ladle in the air. “Not even for that,” she says.
           """,
       },
       Choice {

@@ -16,7 +16,7 @@ pub const scenes: List<Scene> = [
         price: "a year of free noodles",
         outcome: """
           There is a silence. Then she tastes it herself, properly, and pours it down the drain.
-          "They were all going to let me sell that," she says, and charges you for the bowl.
+          “They were all going to let me sell that,” she says, and charges you for the bowl.
           """,
       },
       Choice {
@@ -60,7 +60,7 @@ pub const scenes: List<Scene> = [
     title: "The form",
     cast: [:hanh],
     text: """
-      Dr. Hanh is filling in your insurance. "It's half price if you've never smoked," she says,
+      Dr. Hanh is filling in your insurance. “It's half price if you've never smoked,” she says,
       with her pen over the box. It was one summer, forty years ago, to impress somebody. There is
       no one alive who could know.
       """,
@@ -89,7 +89,7 @@ pub const scenes: List<Scene> = [
     text: """
       Auntie Lan's oldest teapot is on the ground in five pieces. Your sleeve did it. But the cat is
       sitting right there, with a record of this sort of thing, and she has already picked up the
-      broom. "Did you see what happened?"
+      broom. “Did you see what happened?”
       """,
     choices: [
       Choice {

@@ -23,7 +23,7 @@ pub const scenes: List<Scene> = [
         label: "Remember an appointment",
         deed: :refuse_tea,
         outcome: """
-          "Everyone is so busy," says Auntie Lan. She waters a geranium with it. You have a lovely
+          “Everyone is so busy,” says Auntie Lan. She waters a geranium with it. You have a lovely
           lunch, and can taste it all.
           """,
       },

@@ -68,7 +68,7 @@ pub const scenes: List<Scene> = [
         label: "Object, in an ordinary voice",
         price: "the chess cup",
         outcome: """
-          "Thank you," says Mr. Quang, and mates you in three. Someone writes it down for him
+          “Thank you,” says Mr. Quang, and mates you in three. Someone writes it down for him
           afterwards. He has been bellowed at by everyone for ten years, and he reads it twice.
           """,
       },

@@ -8,7 +8,7 @@ pub const scenes: List<Scene> = [
     text: """
       Auntie Lan saw the postman talking to you for an hour, and crying. She has set out a plate of
       the first mangoes of the year, and has mentioned that the stool in the shade could be yours
-      for life. "I only ask because I worry," she says.
+      for life. “I only ask because I worry,” she says.
       """,
     choices: [
       Choice {
