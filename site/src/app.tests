@@ -1,4 +1,6 @@
-import test_tabs { css, open_tab }
+import test_tabs { BrowserTab, css, open_tab }
+import ./player { open_life, pick }
+import ./rules/neighbors { Neighbor }
 
 with test_tabs
 
@@ -38,4 +40,77 @@ test "surprise vows can be sworn, and outlast a reload" {
   tab.click("Swear, and move in")
   tab.reload()
   expect tab.texts(css(".cord text")) == sworn and not tab.is_visible("Surprise me")
+}
+
+// The number in a warning such as "Disturbs 7 plans: …", or 0 if the choice has none.
+fn plans_warned_of(choice: Str) -> Int {
+  (_, some(rest)) = choice.cut_text("Disturbs ") else return 0
+  rest.cut(' ').0.to_int() else panic("the warning has no number")
+}
+
+// Makes one choice, and holds what the page then shows to what it said beforehand.
+fn choose_and_check(tab: BrowserTab, turn: Int) {
+  choices = tab.texts(css(".choice"))
+  is_conflict = tab.count(css(".conflict")) == 1
+  expect is_conflict == choices.all(choice => choice.contains("Breaks "))
+
+  witnesses = tab.texts(css(".witnesses")).join("")
+  lit_before = tab.count(css(".is-lit"))
+  chosen = turn % choices.size
+  tab.click(css(".choice:nth-of-type({chosen + 1})"))
+
+  made = tab.texts(css(".kept li"))
+  expect tab.count(css(".is-lit")) == lit_before - plans_warned_of(choices[chosen]) + made.size
+  expect (tab.count(css(".broken")) == 1) == choices[chosen].contains("Breaks ")
+  for neighbor in Neighbor.all {
+    if made.any(news => news.contains(neighbor.called)) {
+      expect witnesses.contains(neighbor.called)
+    }
+  }
+}
+
+test "through a whole life of surprise vows, the page does what it says" {
+  set_time_limit(120s)
+  surprises = each(1..=6)
+  tab = open_tab("/")
+  for _ in 0..surprises { tab.click("Surprise me") }
+  tab.type("Your name (optional, for the eulogy)", "  Ông Ba ")
+  tab.click("Swear, and move in")
+  for day in 0..16 {
+    doors = tab.count(css(".invitation"))
+    if doors > 0 { tab.click(css(".invitation:nth-of-type({day % doors + 1})")) }
+    choose_and_check(tab, day * surprises / 2)
+    tab.click(css(".onward button"))
+  }
+
+  expect tab.texts(css("h2")) == ["For Ông Ba"]
+}
+
+test "the story goes on when the browser's storage is full" {
+  tab = open_life()
+  tab.set_storage_full(true)
+  pick(tab, "The crossing")
+  pick(tab, "Walk on")
+  expect tab.count(css(".is-lit")) == 2
+}
+
+test "on a phone, the longest vows fit and each new screen opens at its top" {
+  set_time_limit(120s)
+  tab = open_tab("/")
+  tab.resize(360, 700)
+  tab.click("Pause the street")
+  tab.type("First vow's action", "give away a secret")
+  tab.type("First vow's circumstance", "in front of a child")
+  expect not tab.overflows_horizontally(css("html"))
+  tab.click("Swear, and move in")
+  tab.click(css(".invitation:nth-of-type(3)"))
+  expect not tab.overflows_horizontally(css("html"))
+  expect tab.bounding_box(css(".masthead")).y == 0.0
+}
+
+test "clicking about at random breaks nothing" {
+  set_time_limit(120s)
+  tab = open_life()
+  tab.set_frame_rate(2)
+  tab.run_random_steps(150)
 }

@@ -12,6 +12,14 @@ pub fn Day.keeps(self, vow: Vow) -> Bool { @occasion.keeps(@choice, vow) }
 
 // Whether this neighbor saw this vow kept.
 pub fn Day.shows(self, neighbor: Neighbor, vow: Vow) -> Bool {
+  // Nobody is won over by a day that they missed, or on which you did the very thing, or on which
+  // the vow didn't bind you or couldn't have been broken.
+  claim result
+    == (@occasion.setting.present.has(neighbor)
+      and @choice.deed != vow.deed
+      and vow.when.holds_in(@occasion.setting)
+      and @occasion.scene.choices.any(other => other.deed == vow.deed))
+
   @occasion.setting.present.has(neighbor) and @keeps(vow)
 }
 

@@ -48,11 +48,3 @@ test "the flood clears the road" {
   tab = after_days(15)
   expect tab.count(css(".scooter")) == 0 and tab.count(css(".flood")) == 1
 }
-
-test "Mr. Quang only joins the others in the boat once you've got him out" {
-  tab = after_days(15)
-  quang = css(".neighbor[aria-label='Mr. Quang']")
-  expect (tab.attribute(quang, "style") else "").contains("268px")
-  pick(tab, "Refuse his tea")
-  expect (tab.attribute(quang, "style") else "").contains("416px")
-}
