@@ -7,8 +7,10 @@
   --ink: light-dark(#2c2321, #f1e8d8);
   --faint: light-dark(#6d5f56, #b3a99c);
   --rule: light-dark(#ddcfb6, #43404f);
-  --alarm: light-dark(#a52c1c, #ff9c88);
+  --alarm: #8f2416;
 }
+
+@media (min-width: 1700px) and (min-height: 900px) { :root { font-size: 118% } }
 
 html, body { background: var(--paper); color: var(--ink) }
 

@@ -5,7 +5,7 @@
 
 dialog.accounts { width: min(46rem, 94vw); max-width: none; height: min(42rem, 88dvh); align-content: start; background: var(--sheet) }
 .accounts h2 { margin: 0; font: 600 1.5rem var(--serif) }
-.accounts [role="tab"] { flex: 1; height: auto; white-space: normal }
+.accounts [role="tab"] { flex: 1; height: auto; padding-block: 0.4rem; white-space: normal }
 .accounts ul { display: grid; gap: 0.9rem; margin: 0; padding: 0; list-style: none }
 .accounts li { display: flex; gap: 0.8rem; margin: 0 }
 .accounts li :is(strong, p) { margin: 0; font: 1.05rem / 1.35 var(--serif) }

@@ -31,7 +31,7 @@
   font: 600 1rem var(--serif);
 }
 
-@media (max-width: 30rem), (56rem < width < 82rem) {
+@media (max-width: 30rem), (56rem < width < 70rem) {
   .vow-builder { grid-template-columns: repeat(2, minmax(0, 1fr)); row-gap: 0.2rem }
   .vow-builder span { grid-column: 1 / -1 }
 }
@@ -39,7 +39,7 @@
 .dateline { color: var(--faint); font-size: 0.75rem; font-weight: 600; letter-spacing: 0.07em; text-transform: uppercase }
 .story hgroup { display: grid; gap: 0.3rem }
 .vow-name { color: var(--vow-text); font: italic 700 1.12em var(--serif) }
-.breaks { color: var(--alarm) }
+.breaks { margin-right: 0.4em; padding: 0.1em 0.15em 0.1em 0.45em; border-radius: 0.25rem; background: var(--alarm); color: #fff4e6 }
 
 .faces { display: flex; flex: none }
 .faces .portrait { box-shadow: 0 0 0 2px var(--sheet) }
@@ -67,6 +67,10 @@
 .option small { color: var(--faint); font-size: 0.85rem; line-height: 1.4 }
 .option .verdict b:not(.breaks) { color: var(--ink) }
 
+.choice { display: flex; flex-wrap: wrap; align-items: baseline; justify-content: space-between; padding-block: 0.65rem }
+.choice small:not(.verdict) { flex-basis: 100% }
+.choice + .choice { margin-top: -0.4rem }
+
 .invitation { grid-template-columns: 1fr auto }
 .invitation .faces { grid-area: 1 / 2 / span 3; align-self: center }
 
@@ -76,7 +80,7 @@
   gap: 0.6rem;
   padding: 0.65rem 0.9rem;
   border-radius: 0.5rem;
-  background: #8f2416;
+  background: var(--alarm);
   color: #fff4e6;
   font: italic 600 1.05rem / 1.3 var(--serif);
 }

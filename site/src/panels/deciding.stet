@@ -18,9 +18,10 @@ pub view Deciding(life: Life, occasion: Occasion) {
       "{names_of(occasion.setting.present)} will see what you do."
     </p>
     if occasion.is_conflict(life.vows) {
+      ways = if occasion.scene.choices.size == 2 { "Both ways" } else { "All three ways" }
       <p class="conflict">
         <Icon name={icons.split}/>
-        "Your vows pull against each other. Whatever you do will break one."
+        "Your vows collide. {ways} break one."
       </p>
     }
     for index, choice in occasion.scene.choices key index {
@@ -40,7 +41,7 @@ pub view Deciding(life: Life, occasion: Occasion) {
 view Consequences(life: Life, occasion: Occasion, choice: Choice) {
   if occasion.vow_broken_by(choice, life.vows) is some(vow) {
     <small class="verdict"><b class="breaks">"Breaks "</b><VowName vow={vow} life={life}/></small>
-    <small class="warning-list">{warning(life, occasion, choice)}</small>
+    <small>{warning(life, occasion, choice)}</small>
   } else {
     for vow in life.vows key vow.deed {
       if occasion.keeps(choice, vow) {

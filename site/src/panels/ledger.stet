@@ -40,8 +40,8 @@ pub view Ledger(life: Life) {
 }
 
 fn summary(life: Life, vow: Vow) -> Text {
-  resting = life.resting_on(vow).size.with_noun("plan rests", "plans rest")
-  "{resting} on it. Kept {life.times_kept(vow)}, broken {life.times_broken(vow)}."
+  resting = life.resting_on(vow).size.with_noun("plan", "plans")
+  "{resting} · kept {life.times_kept(vow)} · broken {life.times_broken(vow)}"
 }
 
 view Account(life: Life, vow: Vow) {

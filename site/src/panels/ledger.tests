@@ -4,11 +4,8 @@ import ../player { after_days }
 with test_tabs
 
 test "each vow's card counts its plans, and the times it was kept and broken" {
-  expect after_days(7).texts(css(".account small")) == [
-    "0 plans rest on it. Kept 3, broken 1.",
-    "2 plans rest on it. Kept 1, broken 0.",
-    "7 plans rest on it. Kept 3, broken 0.",
-  ]
+  expect after_days(7).texts(css(".account small"))
+    == ["0 plans · kept 3 · broken 1", "2 plans · kept 1 · broken 0", "7 plans · kept 3 · broken 0"]
 }
 
 test "the list tells when each plan's maker saw the vow kept, and when it was disturbed" {

@@ -46,7 +46,7 @@ test "a first sighting makes a habit, and a second makes a stake" {
 
 test "a conflict names what each way would disturb, and disturbs just that" {
   tab = after_days(5)
-  expect tab.count(css(".conflict")) == 1
+  expect tab.texts(css(".conflict")) == ["Your vows collide. Both ways break one."]
   expect tab.texts(css(".verdict"))
     == ["Breaks I never hurry", "Breaks I never tell a lie in the rain"]
   expect tab.is_visible("Disturbs 2 plans: Mr. Quang's guarantee and Mai's salt.")
@@ -58,6 +58,11 @@ test "a conflict names what each way would disturb, and disturbs just that" {
   ]
   expect tab.texts(css(".kept h3")) == ["Kept I never hurry"]
   expect tab.is_visible("Mai already depended on it, and never doubted you.")
+}
+
+test "the flood is a conflict of all three vows" {
+  tab = after_days(15)
+  expect tab.texts(css(".conflict")) == ["Your vows collide. All three ways break one."]
 }
 
 test "a disturbed plan is made again once its vow has been seen kept" {
