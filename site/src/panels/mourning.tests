@@ -35,7 +35,7 @@ test "only those whose stakes still stand give a tribute" {
     "Dr. Hanh, on her waiting room",
     "Bi, on her first business",
   ]
-  expect tab.has_text(css("figure", showing: "Bi"), "ninety per cent of my revenue")
+  expect tab.has_text(css("figure", showing: "Bi"), "ninety percent of my revenue")
 }
 
 test "the eulogy counts the prices that were paid for a vow, and not the one paid on a dry day" {

@@ -62,7 +62,7 @@ pub const all: List<Scene> = [
     title: "The kite",
     cast: [:bi, :mai],
     text: """
-      Bi is walking backwards into the road with her eyes on a kite. A brick lorry is reversing to
+      Bi is walking backwards into the road with her eyes on a kite. A brick truck is reversing to
       meet her. Mai has her back turned, and nobody else has seen. You are six paces away, and there
       is time for three.
       """,
@@ -71,7 +71,7 @@ pub const all: List<Scene> = [
         label: "Run for her",
         deed: :hurry,
         outcome: """
-          You didn't know your knees still had it in them. The lorry gets the kite. Bi, under your
+          You didn't know your knees still had it in them. The truck gets the kite. Bi, under your
           arm, says in a small voice, “You ran.”
           """,
       },
@@ -79,7 +79,7 @@ pub const all: List<Scene> = [
         label: "Roar her name",
         deed: :shout,
         outcome: """
-          Pigeons leave every roof on the lane. Bi stops dead, and so does the lorry. She is
+          Pigeons leave every roof on the lane. Bi stops dead, and so does the truck. She is
           perfectly safe, and she is looking at you as though you were someone else.
           """,
       },
@@ -89,7 +89,7 @@ pub const all: List<Scene> = [
     title: "The pills in the clock",
     cast: [:quang, :duc],
     text: """
-      Mr. Quang sits down suddenly on the kerb, the color of paper. Only you know about his heart,
+      Mr. Quang sits down suddenly on the curb, the color of paper. Only you know about his heart,
       and about the pills in the cuckoo clock upstairs. He would rather die than be fussed over. Duc
       is young and quick, and is asking what's wrong.
       """,
@@ -116,7 +116,7 @@ pub const all: List<Scene> = [
     title: "The stopped clock",
     cast: [:duc, :quang],
     text: """
-      You are to speak for Duc at his licence hearing, and by the clock in the window you have half
+      You are to speak for Duc at his license hearing, and by the clock in the window you have half
       an hour. Mr. Quang comes out, stricken. That clock has stopped. You have six minutes, and the
       ward office is a twelve-minute walk.
       """,
@@ -126,7 +126,7 @@ pub const all: List<Scene> = [
         deed: :hurry,
         outcome: """
           You testify to Duc's steadiness while holding on to a filing cabinet and wheezing. He
-          keeps his licence. Half the lane saw you go by with your elbows out.
+          keeps his license. Half the lane saw you go by with your elbows out.
           """,
       },
       Choice {
@@ -251,7 +251,7 @@ pub const all: List<Scene> = [
     title: "The inspector",
     cast: [:mai],
     text: """
-      The pavement inspector stops you at the corner, and asks if anyone down there has tables out.
+      The sidewalk inspector stops you at the corner, and asks if anyone down there has tables out.
       Mai has nine. One more fine will close her. She could have them indoors in forty seconds if
       she knew, and he is going to look unless he has a reason not to.
       """,
@@ -269,7 +269,7 @@ pub const all: List<Scene> = [
         deed: :shout,
         outcome: """
           It is heard on the far side of the river. When he turns the corner there is a bare
-          pavement, and twenty people standing about holding soup.
+          sidewalk, and twenty people standing about holding soup.
           """,
       },
     ],

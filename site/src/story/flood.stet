@@ -90,7 +90,7 @@ fn way_by(deed: Deed) -> Way {
     }
     :be_late => Way {
       hint: """
-        He'd come by himself if you sat with him an hour, but you swore to be at the dyke by then
+        He'd come by himself if you sat with him an hour, but you swore to be at the dike by then
         with the pump-house key.
         """,
       choice: Choice {
@@ -98,7 +98,7 @@ fn way_by(deed: Deed) -> Way {
         deed,
         outcome: """
           You sit on the step with the river in your lap, and listen to the clocks stop one by one.
-          Then he takes your arm. At the dyke they have had to break the lock.
+          Then he takes your arm. At the dike they have had to break the lock.
           """,
       },
     }

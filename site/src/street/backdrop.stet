@@ -1,5 +1,5 @@
 // The sky, the road and the weather. Their colors change with the hour, in street.css.
-import ./layout { boat_x, ground, height, kerb, width }
+import ./layout { boat_x, ground, height, curb, width }
 
 pub view Sky() {
   <linearGradient id="sky" x2="0" y2="1">
@@ -30,16 +30,16 @@ pub view Sky() {
 }
 
 pub view Road() {
-  <rect y={ground} width={width} height={kerb - ground} fill="#cdbb9c"/>
+  <rect y={ground} width={width} height={curb - ground} fill="#cdbb9c"/>
   for x in 0..width by 48 {
     <path d="M {x} {ground} l {(x - 480) / 40} 28" class="slats"/>
   }
-  <rect y={kerb} width={width} height={height - kerb} fill="#7c7775"/>
-  <rect y={kerb - 4} width={width} height="7" fill="#a8977c"/>
+  <rect y={curb} width={width} height={height - curb} fill="#7c7775"/>
+  <rect y={curb - 4} width={width} height="7" fill="#a8977c"/>
   for stripe in 0..7 {
     <rect
       x={444 - stripe * 2}
-      y={kerb + 12 + stripe * 23}
+      y={curb + 12 + stripe * 23}
       width={72 + stripe * 4}
       height="11"
       class="zebra"
@@ -56,7 +56,7 @@ pub view Dusk() {
 pub view Market() {
   <g class="market">
     for stall in 0..5 {
-      <g transform="translate({184 + stall * 148} {kerb - 10})" class="stall-{stall % 3}">
+      <g transform="translate({184 + stall * 148} {curb - 10})" class="stall-{stall % 3}">
         <path d="M 0 0 v -70" class="wood"/>
         <path d="M -32 -60 q 32 -34 64 0 z" class="produce"/>
         for x in [-14, -5, 5, 14] {

@@ -21,7 +21,7 @@ fn hung_at(position: Size, x: Int) -> Text {
 
 pub view Poles() {
   for x in [left, right] {
-    <path d="M {x} 16 V {layout.kerb - 12}" class="line" stroke="#4a3a36" stroke-width="7"/>
+    <path d="M {x} 16 V {layout.curb - 12}" class="line" stroke="#4a3a36" stroke-width="7"/>
   }
 }
 

@@ -5,8 +5,8 @@
 pub const crossing_x = 480.0
 pub const rider_count = 13
 
-const near_kerb = 712.0
-const far_kerb = 562.0
+const near_curb = 712.0
+const far_curb = 562.0
 const walking_pace = 13.0
 
 // A lap begins and ends out of sight, and is halfway through at the crossing.
@@ -18,8 +18,8 @@ pub const straight = 40.0
 
 // The walker crosses, turns round, and crosses back.
 pub fn walker_y(seconds: F64) -> F64 {
-  road = near_kerb - far_kerb
-  far_kerb + (remainder(seconds * walking_pace + 30.0, 2.0 * road) - road).abs()
+  road = near_curb - far_curb
+  far_curb + (remainder(seconds * walking_pace + 30.0, 2.0 * road) - road).abs()
 }
 
 // `heading` is 1 for rightward and -1 for leftward. `swerve` is how far from its lane the scooter

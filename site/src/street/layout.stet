@@ -5,9 +5,9 @@ pub const width = 960
 pub const height = 720
 pub const house_width = 148
 
-// The houses stand on the pavement, which runs from `ground` down to `kerb`.
+// The houses stand on the sidewalk, which runs from `ground` down to `curb`.
 pub const ground = 520
-pub const kerb = 552
+pub const curb = 552
 
 pub const boat_x = 470
 

@@ -28,7 +28,7 @@ pub view Street(tableau: Tableau, is_moving: Bool, on.visit: Size) {
       <g
         class="neighbor"
         class.is-indoors={not tableau.is_outdoors(neighbor)}
-        style.translate="{tableau.x_of(neighbor)}px {layout.kerb - 10}px"
+        style.translate="{tableau.x_of(neighbor)}px {layout.curb - 10}px"
         role="img"
         aria-label={neighbor.called}
         data-tip="{neighbor.called}. {neighbor.about}"

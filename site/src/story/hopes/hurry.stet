@@ -15,7 +15,7 @@ pub fn hopes_of(neighbor: Neighbor) -> Hopes {
         making: """
           Auntie Lan, who has been afraid of the road for years, starts crossing on your arm.
           """,
-        upset: "Auntie Lan stood an hour at the kerb, and went home.",
+        upset: "Auntie Lan stood an hour at the curb, and went home.",
       },
       tribute: "I hadn't been over that road in six years. It turns out it's only a road.",
     }

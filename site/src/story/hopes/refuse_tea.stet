@@ -89,7 +89,7 @@ pub fn hopes_of(neighbor: Neighbor) -> Hopes {
         making: "Bi opens a tea stand, on the strength of one certain customer.",
         upset: "Bi's tea stand went into liquidation.",
       },
-      tribute: "You were ninety per cent of my revenue. I have bought a bicycle.",
+      tribute: "You were ninety percent of my revenue. I have bought a bicycle.",
     }
   }
 }

@@ -48,7 +48,7 @@ pub fn hopes_of(neighbor: Neighbor) -> Hopes {
     :duc => Hopes {
       habit: Hope {
         name: "Duc's confessions",
-        making: "Duc brings you his mistakes first, to practise owning up.",
+        making: "Duc brings you his mistakes first, to practice owning up.",
         upset: "Duc hid a cracked mirror, as he used to.",
       },
       stake: Hope {

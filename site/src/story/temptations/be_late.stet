@@ -48,7 +48,7 @@ pub const scenes: List<Scene> = [
       },
       Choice {
         label: "Get up and go",
-        price: "a fortnight's cough",
+        price: "a month's cough",
         outcome: """
           You are there as she ties her scarf, swaying slightly. She has been let down by three
           husbands and a bus company, and had already taken off one shoe.

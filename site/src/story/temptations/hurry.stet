@@ -8,7 +8,7 @@ pub const scenes: List<Scene> = [
     text: """
       There is no gap in the traffic and there never will be. You are halfway over when a scooter
       comes round the corner under a wardrobe, with Duc somewhere beneath it. Your new hat lifts off
-      your head and starts for the far kerb.
+      your head and starts for the far curb.
       """,
     choices: [
       Choice {
@@ -42,7 +42,7 @@ pub const scenes: List<Scene> = [
         label: "Run for the bus",
         deed: :hurry,
         outcome: """
-          The sea is large and grey, and you are very glad to have met it. Everyone who saw you go
+          The sea is large and gray, and you are very glad to have met it. Everyone who saw you go
           by has told everyone who didn't.
           """,
       },
@@ -61,7 +61,7 @@ pub const scenes: List<Scene> = [
     cast: [:mai],
     text: """
       Mai reads out the numbers from the radio, and four of them are yours. You hold up the ticket
-      to show her. The fan turns its head, and the ticket sets off down the pavement towards the
+      to show her. The fan turns its head, and the ticket sets off down the sidewalk towards the
       drain, at slightly more than a walk.
       """,
     choices: [
@@ -87,7 +87,7 @@ pub const scenes: List<Scene> = [
     title: "The race",
     cast: [:bi],
     text: """
-      Bi has chalked a line across the pavement. She has beaten everyone in her class and the
+      Bi has chalked a line across the sidewalk. She has beaten everyone in her class and the
       postman, and she has saved you for last. The stake is your tin of ginger sweets. You notice
       that her sandal is undone, and that you could actually win.
       """,

@@ -7,7 +7,7 @@ pub const scenes: List<Scene> = [
     cast: [:duc],
     text: """
       Duc has parked a scooter on your foot. He hasn't noticed. He is telling you a long story about
-      a carburettor, with the engine running, and he has just sat back down on it to be comfortable.
+      a carburetor, with the engine running, and he has just sat back down on it to be comfortable.
       """,
     choices: [
       Choice {
