@@ -107,3 +107,19 @@ test "a saved life that can't be read gives way to a fresh start" {
   tab = open_life(vows: `[{"deed":"hurry","when":"always"}]`)
   expect tab.is_visible("Swear, and move in")
 }
+
+test "a second break tells only of the plans that it disturbed itself" {
+  tab = after_days(15)
+  pick(tab, "Run for the crowbar")
+  expect tab.texts(css(".broken li")) == [
+    "Three of Dr. Hanh's heart patients tried to keep up.",
+    "Bi walked into a pole, halfway through a chapter.",
+  ]
+}
+
+test "a habit that's built on a narrow vow says so" {
+  tab = open_life()
+  pick(tab, "The form")
+  pick(tab, "Mention the summer")
+  expect tab.has_text(css(".kept li", showing: "Dr. Hanh"), "hurt. Only in the rain, of course.")
+}

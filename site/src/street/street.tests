@@ -48,3 +48,26 @@ test "the flood clears the road" {
   tab = after_days(15)
   expect tab.count(css(".scooter")) == 0 and tab.count(css(".flood")) == 1
 }
+
+test "a scene is drawn in its own hour, season and weather" {
+  tab = after_days(9)
+  expect tab.texts(css(".dateline")) == ["Your third winter · a wet night, on market day"]
+  expect tab.count(css(".street.hour-night.season-winter :is(.rain, .market)")) == 2
+
+  pick(tab, "Say it isn't so")
+  tab.click("Go on")
+  pick(tab, "The white suit")
+  expect tab.count(css(".street.hour-afternoon.season-spring")) == 1
+  expect tab.count(css(".rain")) == 0
+}
+
+test "each breaking choice is tied to the cord whose lanterns should tremble" {
+  tab = after_days(5)
+  expect tab.attribute(css(".choice", showing: "Dash"), "data-breaks") == "0"
+  expect tab.attribute(css(".choice", showing: "it's a hat"), "data-breaks") == "2"
+}
+
+test "riders sound their horns at a stranger, and stop once the lane counts on you" {
+  expect open_life().count(css(".horn")) > 0
+  expect after_days(3).count(css(".horn")) == 0
+}
