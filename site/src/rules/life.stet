@@ -116,11 +116,8 @@ pub fn Life.live_through(edit self, day: Day) {
 
   index = @days.size
   var plans = @plans.map(plan => plan.after(day, index))
-  for at, vow in @vows {
-    invariant every done in @vows[..at] { witnesses_rely(plans, day, done, Neighbor.all) }
-
+  for vow in @vows {
     for seen, neighbor in Neighbor.all {
-      invariant every done in @vows[..at] { witnesses_rely(plans, day, done, Neighbor.all) }
       invariant witnesses_rely(plans, day, vow, Neighbor.all[..seen])
 
       if not day.shows(neighbor, vow) { continue }
