@@ -51,7 +51,8 @@ These hold for any vows and any run of days. The claims are in site/src/rules.
 
 ## What's only tested
 
-- That each circumstance holds when its words say. The proofs take that as given.
+- That each circumstance holds when its words say, and that to break a vow is to do its action in
+  its circumstance. The proofs take those as given.
 - Rule 4, against a plain count of sightings, and rules 6 and 7. The candidates that the search is
   given, and its preference for the hardest conflict.
 - Everything that the page shows: the conflict banner, the warnings, the lanterns, the counts and the
