@@ -20,11 +20,11 @@ pub const scenes: List<Scene> = [
           """,
       },
       Choice {
-        label: "Remember an appointment",
+        label: "Say “No, thank you”",
         deed: :refuse_tea,
         outcome: """
-          “Everyone is so busy,” says Auntie Lan. She waters a geranium with it. You have a lovely
-          lunch, and can taste it all.
+          “At least you haven't got an appointment,” says Auntie Lan. She waters a geranium with it.
+          Your next meal is lovely, and you can taste it all.
           """,
       },
     ],

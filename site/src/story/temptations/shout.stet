@@ -103,8 +103,8 @@ pub const scenes: List<Scene> = [
         label: "Say “Excuse me” to his back",
         price: "the last bowl of crab noodles",
         outcome: """
-          He leaves half of it. Mai hears about it afterwards, and asks why you didn't scream. She
-          would have. She thinks about that while she scrubs the pot.
+          He leaves half of it. Mai, who turned round in time to see you standing there, asks why
+          you didn't scream. She would have. She thinks about that while she scrubs the pot.
           """,
       },
     ],

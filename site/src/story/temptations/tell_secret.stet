@@ -35,7 +35,7 @@ pub const scenes: List<Scene> = [
     text: """
       You open the wrong door at the community hall, and find Dr. Hanh learning the tango with a
       mop. She asks you never to speak of it. Now the newspaper is offering a refrigerator for the
-      best true story about a local figure, and the reporter has come to you.
+      best true story about a local figure, and the reporter has stopped you under her window.
       """,
     choices: [
       Choice {
@@ -46,7 +46,7 @@ pub const scenes: List<Scene> = [
           """,
       },
       Choice {
-        label: "Say that nothing happens here",
+        label: "Send the reporter away",
         price: "a refrigerator",
         outcome: """
           The refrigerator goes to a story about a goose. Dr. Hanh reads the whole paper standing

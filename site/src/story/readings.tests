@@ -1,0 +1,139 @@
+// What each choice reads as, to someone who sees its scene and its words but not its mark. A choice
+// has room for one deed, so words that read as two have to be rewritten. To add or reword a choice,
+// read it against all six deeds, and then list it here.
+import ../rules/vows { Deed, Vow }
+import ./flood
+import ./library
+
+// A scene's title, and the label of one of its choices.
+type Wording = (Text, Text)
+
+const hurrying: List<Wording> = [
+  ("The crossing", "Lunge after the hat"),
+  ("The bus to the sea", "Run for the bus"),
+  ("The lottery ticket", "Chase it"),
+  ("The race", "Give it everything"),
+  ("The block of ice", "Drink it, then run"),
+  ("The cake", "Dash for the kitchen"),
+  ("The kite", "Run for her"),
+  ("The pills in the clock", "Take the stairs two at a time"),
+  ("The stopped clock", "Do it in six"),
+  ("The flood", "Run for the crowbar"),
+]
+
+const refusing_tea: List<Wording> = [
+  ("The bitter leaf", "Say “No, thank you”"),
+  ("The ninth cup", "Get up to go"),
+  ("The doll's tea party", "Decline with regret"),
+  ("The white suit", "Keep your distance"),
+  ("The block of ice", "Walk past the cup"),
+  ("Drink if it's true", "Leave the cup"),
+  ("The wrong kettle", "Turn your cup over"),
+  ("The blue pot", "Put your hand over the cup"),
+  ("Two cups at the clinic", "Say you can't stay"),  // It's true, since you're due at the ferry.
+  ("The flood", "Refuse his tea"),
+]
+
+const lying: List<Wording> = [
+  ("The new soup", "Say it's wonderful"),
+  ("Your father's watch", "Reminisce about the general"),
+  ("The form", "“Never”"),
+  ("The broken pot", "Say it was the cat"),
+  ("The cake", "Tell him it's a hat"),
+  ("Drink if it's true", "Say it isn't so, and drink"),
+  ("The inspector", "“Not a single one”"),
+  ("The jasmine", "Say it's the postman"),
+  ("The closed bridge", "“A surgeon”"),
+  ("The flood", "Tell him Bi is missing"),
+]
+
+const shouting: List<Wording> = [
+  ("The foot", "Let him know at once"),
+  ("The photograph", "Stop her from here"),
+  ("The chess match", "Object so that he hears"),
+  ("The last crab", "Make a scene"),
+  ("The kite", "Roar her name"),
+  ("The wrong kettle", "Bellow “WRONG KETTLE”"),
+  ("The inspector", "“WELCOME, INSPECTOR!”"),
+  ("The temple box", "Shout them down"),
+  ("The ferry", "Hail it"),
+  ("The flood", "Order him out"),
+]
+
+const telling_secrets: List<Wording> = [
+  ("The mangoes", "Tell her about the postman"),
+  ("The dancing class", "Describe the mop"),
+  ("The recipe", "Tell him about the burnt ginger"),
+  ("The kitten", "Show him the drum"),
+  ("The pills in the clock", "Tell Duc about the heart"),
+  ("The blue pot", "Drink, and name him"),
+  ("The jasmine", "Let her know"),
+  ("The temple box", "Say where she was"),
+  ("The long way home", "Explain it to Duc"),
+  ("The flood", "Tell him that she loves him"),
+]
+
+const being_late: List<Wording> = [
+  ("The old flame", "Get in the taxi"),
+  ("The fever", "Have the extra hour"),
+  ("Half a haircut", "Wait for the other side"),
+  ("The carp", "Land the carp"),
+  ("The stopped clock", "Do it in twelve"),
+  ("Two cups at the clinic", "Sit down with her"),
+  ("The closed bridge", "Take the long way"),
+  ("The ferry", "Wait for the next"),
+  ("The long way home", "Walk her home yourself"),
+  ("The flood", "Sit with him until he's ready"),
+]
+
+const harmless: List<Wording> = [
+  ("The crossing", "Walk on at the same pace"),
+  ("The bus to the sea", "Stroll to the stop"),
+  ("The lottery ticket", "Follow it at a walk"),
+  ("The race", "Race her, at your usual pace"),
+  ("The bitter leaf", "Hold out your cup"),
+  ("The ninth cup", "Take the ninth cup"),
+  ("The doll's tea party", "Drink it, little finger out"),
+  ("The white suit", "Take it from him"),
+  ("The new soup", "Tell her it's dreadful"),
+  ("Your father's watch", "Tell him about the umbrellas"),
+  ("The form", "Mention the summer"),  // The secret is your own.
+  ("The broken pot", "Clear the cat's name"),
+  ("The foot", "Wait for a pause, and mention it"),
+  ("The photograph", "Cross over, and ask to see"),
+  ("The chess match", "Object, in an ordinary voice"),
+  ("The last crab", "Say “Excuse me” to his back"),
+  ("The mangoes", "Talk about mangoes"),
+  ("The dancing class", "Send the reporter away"),
+  ("The recipe", "Say that it's mostly water"),  // It's true of any broth, and no secret.
+  ("The kitten", "Decline to explain the fish"),
+  ("The old flame", "Say that you're expected"),  // It's true, since Mr. Quang is waiting.
+  ("The fever", "Get up and go"),
+  ("Half a haircut", "Go as you are"),
+  ("The carp", "Cut the line"),
+]
+
+fn wordings_of(deed: Deed?) -> List<Wording> {
+  match deed else return harmless {
+    :hurry => hurrying
+    :refuse_tea => refusing_tea
+    :lie => lying
+    :shout => shouting
+    :tell_secret => telling_secrets
+    :be_late => being_late
+  }
+}
+
+test "every choice is marked with the deed that its words describe" {
+  floods = [
+    flood.scene([Vow { deed: :hurry }, Vow { deed: :refuse_tea }, Vow { deed: :lie }]),
+    flood.scene([Vow { deed: :shout }, Vow { deed: :tell_secret }, Vow { deed: :be_late }]),
+  ]
+
+  deed: Deed? = each(none, :hurry, :refuse_tea, :lie, :shout, :tell_secret, :be_late)
+  marked = (library.scenes + floods).flat_map(scene => {
+    scene.choices.filter(choice => choice.deed == deed).map(choice => (scene.title, choice.label))
+  })
+
+  expect marked.sorted() == wordings_of(deed).sorted()
+}
