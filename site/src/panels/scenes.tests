@@ -65,6 +65,34 @@ test "the flood is a conflict of all three vows" {
   expect tab.texts(css(".conflict")) == ["Your vows collide. All three ways break one."]
 }
 
+test "with a vow for the morning and one for the night, the flood has a way out" {
+  tab = open_life(
+    vows: `[{"deed":"hurry","when":"before_noon"},{"deed":"lie","when":"after_dark"},{"deed":"shout","when":"always"}]`
+  )
+
+  while tab.texts(css("h2")) != ["The flood"] {
+    tab.click(css(".story > .option:first-of-type, .onward button"))
+  }
+
+  expect tab.count(css(".conflict")) == 0
+  expect tab.texts(css(".choice:first-of-type small")) == [
+    "Keeps I never tell a lie after dark",
+    "Keeps I never raise my voice",
+    "It's hurrying, but you only swore off that before noon.",
+  ]
+
+  pick(tab, "Run for the crowbar")
+  expect tab.count(css(".broken")) == 0 and tab.count(css(".kept")) == 2
+}
+
+test "the faces in a scene are those of everyone present, and not just its cast" {
+  tab = open_life()
+  pick(tab, "The crossing")
+  expect tab.texts(css(".witnesses")) == ["Duc and Bi will see what you do."]
+  expect tab.count(css(".witnesses [data-person]")) == 2
+  expect tab.count(css(".witnesses :is([data-person=duc], [data-person=bi])")) == 2
+}
+
 test "a disturbed plan is made again once its vow has been seen kept" {
   tab = after_days(7)
   pick(tab, "The stopped clock")

@@ -124,6 +124,11 @@ fn wordings_of(deed: Deed?) -> List<Wording> {
   }
 }
 
+// The deed that a choice reads as. It's none for a harmless one.
+pub fn reading_of(title: Str, label: Str) -> Deed? {
+  Deed.all.first_where(deed => wordings_of(deed).any(it => it.0 == title and it.1 == label))
+}
+
 test "every choice is marked with the deed that its words describe" {
   floods = [
     flood.scene([Vow { deed: :hurry }, Vow { deed: :refuse_tea }, Vow { deed: :lie }]),

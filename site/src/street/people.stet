@@ -13,7 +13,7 @@ table Look | shirt: Literal | trousers: Literal | hair: Literal | scale: F64 {
 pub view Person(neighbor: Neighbor) {
   live look = Look.all[Int(neighbor)]
 
-  <g transform="scale({@look.scale})">
+  <g transform="scale({@look.scale})" data-person={@look.name}>
     <ellipse rx="15" ry="3.5" class="shade"/>
     <path d="M -5 -26 v 23 M 5 -26 v 23" class="line" stroke={@look.trousers} stroke-width="7"/>
     <path d="M -14 -27 v -2 M 14 -27 v -2" class="line" stroke="#e2ac82" stroke-width="5"/>

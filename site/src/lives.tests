@@ -1,0 +1,115 @@
+// Whole lives, played through the page and held to the bystander's model at every screen.
+import json
+import random
+import test_tabs { BrowserTab, css }
+import ./bystander { Sight, Tally }
+import ./player { open_life }
+import ./rules/neighbors { Neighbor }
+import ./rules/vows { Circumstance, Deed, Vow }
+import ./story/phrases { listed }
+import ./story/readings { reading_of }
+
+with test_tabs
+
+fn only_text(tab: BrowserTab, selector: Str) -> Text {
+  [text] = tab.texts(css(selector)) else panic("{selector} doesn't match just one element")
+  text
+}
+
+fn named_in(text: Str) -> List<Neighbor> { Neighbor.all.filter(it => text.contains(it.called)) }
+
+fn drawn_in(tab: BrowserTab, selector: Str) -> List<Neighbor> {
+  Neighbor.all.filter(it => tab.count(css("{selector} [data-person={it.name}]")) > 0)
+}
+
+fn read_scene(tab: BrowserTab) -> Sight {
+  title = only_text(tab, "h2")
+  Sight {
+    dateline: only_text(tab, ".dateline"),
+    witnesses: named_in(only_text(tab, ".witnesses")),
+    ways: tab.texts(css(".choice strong")).map(label => reading_of(title, label)),
+  }
+}
+
+fn check_witnesses(tab: BrowserTab, sight: Sight) {
+  expect drawn_in(tab, ".witnesses") == sight.witnesses
+  expect drawn_in(tab, ".neighbor:not(.is-indoors)") == sight.witnesses
+}
+
+fn check_banner(tab: BrowserTab, sight: Sight, tallies: [Tally]) {
+  has_way_out = sight.ways.any(way => not tallies.any(tally => tally.is_broken_by(way, sight)))
+  expect tab.count(css(".conflict")) == if has_way_out { 0 } else { 1 }
+}
+
+fn warning_for(tally: Tally) -> Text {
+  names = tally.names(tally.standing())
+  if names.is_empty() { return "Nobody is counting on it just now." }
+  "Disturbs {names.size.with_noun("plan", "plans")}: {listed(names)}."
+}
+
+fn check_choices(tab: BrowserTab, sight: Sight, tallies: [Tally]) {
+  for index, way in sight.ways {
+    choice = ".choice:nth-of-type({index + 1})"
+    if tallies.first_where(tally => tally.is_broken_by(way, sight)) is some(broken) {
+      expect tab.texts(css("{choice} small"))
+        == ["Breaks {broken.vow.sworn()}", warning_for(broken)]
+    } else {
+      kept = tallies.filter(tally => tally.is_kept_by(way, sight))
+      expect tab.texts(css("{choice} .verdict")) == kept.map(tally => "Keeps {tally.vow.sworn()}")
+    }
+  }
+}
+
+// Goes in at a door, and checks that the scene is the one that its invitation promised.
+fn enter(tab: BrowserTab, index: Int, tallies: [Tally]) {
+  door = ".invitation:nth-of-type({index + 1})"
+  (promise, trial) = (only_text(tab, "{door} small:not(.trial)"), only_text(tab, "{door} .trial"))
+  faces = drawn_in(tab, door)
+  tab.click(css(door))
+
+  sight = read_scene(tab)
+  (_, some(conditions)) = sight.dateline.cut_text(" · ") else panic("the dateline has no weather")
+  expect promise.contains(", {conditions}. Seen by ")
+  expect named_in(promise) == sight.witnesses and faces == sight.witnesses
+
+  tested = tallies.first_where(tally => sight.ways.any(way => tally.is_broken_by(way, sight)))
+  expect trial == (tested.map(tally => "Tests {tally.vow.sworn()}") else "No vow binds you here.")
+}
+
+fn live_and_check(vows: List<Vow>, seed: Int) {
+  tab = open_life(vows: json.encode(vows), seed: seed)
+  tab.click("Pause the street")
+  var tallies = vows.map(vow => Tally { vow }), rng = random.new(seed)
+  for _ in 0..16 {
+    doors = tab.count(css(".invitation"))
+    if doors > 0 { enter(tab, rng.below(doors), tallies) }
+
+    sight = read_scene(tab)
+    check_witnesses(tab, sight)
+    check_banner(tab, sight, tallies)
+    check_choices(tab, sight, tallies)
+
+    // Plans only pile up in a life that mostly keeps its vows.
+    harmless = sight.ways.find_where(way => tallies.all(it => not it.is_broken_by(way, sight)))
+    chosen = if harmless is some(index) and rng.chance(0.8) {
+      index
+    } else {
+      rng.below(sight.ways.size)
+    }
+
+    tab.click(css(".choice:nth-of-type({chosen + 1})"))
+    for edit tally in tallies { tally.note(sight.ways[chosen], sight) }
+    tab.click(css(".onward button"))
+  }
+}
+
+// Between them, these twelve lives swear off each deed in each circumstance.
+test "at every screen of a life, the page agrees with a plain tally" {
+  set_time_limit(120s)
+  (first_deed, first_circumstance) = (each(0, 3), each(0..6))
+  vows = List.filled_by(3, i => {
+    Vow { deed: Deed.all[first_deed + i], when: Circumstance.all[(first_circumstance + i) % 6] }
+  })
+
+  live_and_check(vows, first_deed * 6 + first_circumstance)
+}
