@@ -2,10 +2,12 @@
 import json
 import random
 import test_tabs { BrowserTab, css }
-import ./bystander { Sight, Tally }
+import ./bystander { Lantern, Sight, Tally }
 import ./player { open_life }
+import ./rules/life { Plan }
 import ./rules/neighbors { Neighbor }
 import ./rules/vows { Circumstance, Deed, Vow }
+import ./story/hopes { Hope, hope_of }
 import ./story/phrases { listed }
 import ./story/readings { reading_of }
 
@@ -76,6 +78,59 @@ fn enter(tab: BrowserTab, index: Int, tallies: [Tally]) {
   expect trial == (tested.map(tally => "Tests {tally.vow.sworn()}") else "No vow binds you here.")
 }
 
+fn words_for(vow: Vow, plan: Lantern) -> Hope {
+  hope_of(Plan { neighbor: plan.0, vow, depth: plan.1, made: 0 })
+}
+
+// The news of a day, given the tallies from before it.
+fn check_news(tab: BrowserTab, way: Deed?, sight: Sight, tallies: [Tally]) {
+  var headings = List<Text>(), upsets = List<Text>(), makings = List<(Neighbor, Text)>()
+  for tally in tallies.filter(it => it.is_broken_by(way, sight)) {
+    headings.push("Broken {tally.vow.sworn()}")
+    upsets += tally.standing().map(plan => words_for(tally.vow, plan).upset)
+    expect drawn_in(tab, ".news.broken") == Neighbor.all.filter(it => tally.sightings.has(it))
+  }
+
+  for tally in tallies.filter(it => it.is_kept_by(way, sight)) {
+    headings.push("Kept {tally.vow.sworn()}")
+    var afterwards = copy tally
+    afterwards.note(way, sight)
+    fresh = afterwards.standing().filter(plan => not tally.standing().has(plan))
+    makings += fresh.map(plan => (plan.0, words_for(tally.vow, plan).making.replace("\n", " ")))
+  }
+
+  expect tab.texts(css(".news h3")) == headings
+  expect tab.texts(css(".broken li")).join(" ") == upsets.join(" ")
+
+  told = tab.texts(css(".kept li"))
+  expect told.size == makings.size
+  for index, (maker, making) in makings {
+    expect told[index].contains(making)
+    expect tab.count(css(".kept li:has([data-person={maker.name}])", showing: making)) == 1
+  }
+}
+
+// Whether the selector's matches have just these labels.
+fn are_labeled(tab: BrowserTab, selector: Str, labels: [Text]) -> Bool {
+  if tab.count(css(selector)) != labels.size { return false }
+  wanted = labels.map(label => "{selector}[aria-label=\"{label}\"]")
+  labels.is_empty() or tab.count(css(wanted.join(", "))) == labels.size
+}
+
+fn check_cords(tab: BrowserTab, tallies: [Tally]) {
+  for position, tally in tallies {
+    lantern = ".cord.vow-{position} .lantern"
+    expect are_labeled(tab, "{lantern}.is-lit", tally.names(tally.standing()))
+    dark = tally.names(tally.lost()).map(name => "{name} (disturbed)")
+    expect are_labeled(tab, "{lantern}:not(.is-lit)", dark)
+  }
+
+  expect tab.texts(css(".account small")) == tallies.map(tally => {
+    resting = tally.standing().size.with_noun("plan", "plans")
+    "{resting} · kept {tally.times_kept} · broken {tally.times_broken}"
+  })
+}
+
 fn live_and_check(vows: List<Vow>, seed: Int) {
   tab = open_life(vows: json.encode(vows), seed: seed)
   tab.click("Pause the street")
@@ -98,7 +153,9 @@ fn live_and_check(vows: List<Vow>, seed: Int) {
     }
 
     tab.click(css(".choice:nth-of-type({chosen + 1})"))
+    check_news(tab, sight.ways[chosen], sight, tallies)
     for edit tally in tallies { tally.note(sight.ways[chosen], sight) }
+    check_cords(tab, tallies)
     tab.click(css(".onward button"))
   }
 }
