@@ -59,6 +59,57 @@ pub type Life {
   claim every plan in @plans {
     every day in plan.made..(plan.disturbed else @days.size) { not @days[day].breaks(plan.vow) }
   }
+  // Nobody relies on a vow that you never swore.
+  claim every plan in @plans { @vows.has(plan.vow) }
+  // One sighting since the last break makes a habit, and a second makes a stake.
+  claim every vow in @vows {
+    every neighbor: Neighbor {
+      has_earned_plans(@plans, neighbor, vow, sightings(@days, neighbor, vow))
+    }
+  }
+  // Nobody is led to stake anything on a single day, or on what they saw before a break.
+  claim every plan in @plans {
+    if plan.depth == :stake {
+      any earlier in 0..plan.made {
+        @days[earlier].shows(plan.neighbor, plan.vow)
+          and every day in earlier..plan.made { not @days[day].breaks(plan.vow) }
+      }
+    }
+  }
+  // Nobody holds the same plan twice. It's only made again after it has been disturbed.
+  claim are_never_doubled(@plans)
+
+// How many times a neighbor has seen a vow kept since it was last broken.
+spec fn sightings(days: [Day], neighbor: Neighbor, vow: Vow) -> Int {
+  claim result >= 0
+
+  last = days.last() else return 0
+  if last.breaks(vow) { return 0 }
+  sightings(days[..days.size - 1], neighbor, vow) + if last.shows(neighbor, vow) { 1 } else { 0 }
+}
+
+// Whether a neighbor has some try at this plan that still stands.
+pub spec fn relies(plans: [Plan], neighbor: Neighbor, vow: Vow, depth: Depth) -> Bool {
+  any plan in plans {
+    plan.disturbed is none and plan.neighbor == neighbor and plan.vow == vow and plan.depth == depth
+  }
+}
+
+spec fn has_earned_plans(plans: [Plan], neighbor: Neighbor, vow: Vow, seen: Int) -> Bool {
+  relies(plans, neighbor, vow, :habit) == (seen >= 1)
+    and relies(plans, neighbor, vow, :stake) == (seen >= 2)
+}
+
+spec fn are_never_doubled(plans: [Plan]) -> Bool {
+  every later in 0..plans.size {
+    every earlier in 0..later {
+      (first, second) = (plans[earlier], plans[later])
+      if (first.neighbor, first.vow, first.depth) == (second.neighbor, second.vow, second.depth) {
+        first.disturbed is some(day) and day < second.made
+      }
+    }
+  }
+}
 
 pub fn Life.new(take vows: Vows) -> Life {
   claim result.vows == vows and result.days.is_empty() and result.plans.is_empty()
@@ -116,9 +167,36 @@ pub fn Life.live_through(edit self, day: Day) {
 
   index = @days.size
   var plans = @plans.map(plan => plan.after(day, index))
-  for vow in @vows {
+  for done, vow in @vows {
+    invariant are_never_doubled(plans)
+    invariant every plan in plans {
+      if plan.disturbed == index { day.breaks(plan.vow) }
+    }
+
+    invariant every i, other in @vows {
+      every neighbor: Neighbor {
+        has_earned_plans(plans, neighbor, other, seen_so_far(@days, day, neighbor, other, i < done))
+      }
+    }
+
     for seen, neighbor in Neighbor.all {
       invariant witnesses_rely(plans, day, vow, Neighbor.all[..seen])
+      invariant are_never_doubled(plans)
+      invariant every plan in plans {
+        if plan.disturbed == index { day.breaks(plan.vow) }
+      }
+
+      invariant every i, other in @vows {
+        every someone: Neighbor {
+          is_counted = i < done or (i == done and Int(someone) < seen)
+          has_earned_plans(
+            plans,
+            someone,
+            other,
+            seen_so_far(@days, day, someone, other, is_counted),
+          )
+        }
+      }
 
       if not day.shows(neighbor, vow) { continue }
       depth = next_depth(plans, neighbor, vow) else continue
@@ -128,6 +206,12 @@ pub fn Life.live_through(edit self, day: Day) {
 
   @plans = plans
   @days.push(day)
+}
+
+// A neighbor's sightings partway through a day, on which any break is dealt with first.
+spec fn seen_so_far(days: [Day], day: Day, neighbor: Neighbor, vow: Vow, is_counted: Bool) -> Int {
+  if day.breaks(vow) { return 0 }
+  sightings(days, neighbor, vow) + if is_counted and day.shows(neighbor, vow) { 1 } else { 0 }
 }
 
 spec fn witnesses_rely(plans: [Plan], day: Day, vow: Vow, neighbors: [Neighbor]) -> Bool {
