@@ -1,7 +1,7 @@
 // What it means for an action to break a vow or keep it, and for a scene to be a conflict.
 import ./neighbors { Neighbor }
 import ./setting { Setting }
-import ./vows { Deed, Vow }
+import ./vows { Deed, Vow, Vows }
 
 // Something you can do in a scene. `price` names what it makes you give up, for the eulogy.
 pub data Choice { label: Text, deed: Deed? = none, outcome: Text = "", price: Text? = none }
@@ -27,6 +27,24 @@ pub fn Occasion.tests(self, vow: Vow) -> Bool { @scene.choices.any(choice => @br
 // when there was nowhere to go.
 pub fn Occasion.keeps(self, choice: Choice, vow: Vow) -> Bool {
   @tests(vow) and not @breaks(choice, vow)
+}
+
+// Outside its circumstance, a vow can be neither kept nor broken. Within it, a choice that could
+// have broken the vow does one or the other.
+pub proof fn binds_only_in_its_circumstance(occasion: Occasion, choice: Choice, vow: Vow) {
+  (breaks, keeps) = (occasion.breaks(choice, vow), occasion.keeps(choice, vow))
+  claim if not vow.when.holds_in(occasion.setting) { not breaks and not keeps }
+  claim if vow.when.holds_in(occasion.setting) {
+    is_possible = occasion.scene.choices.any(other => other.deed == vow.deed)
+    breaks == (choice.deed == vow.deed) and keeps == (is_possible and not breaks)
+  }
+}
+
+// A warning and a day's news each name one broken vow, so a second would go untold.
+pub proof fn breaks_one_at_most(occasion: Occasion, choice: Choice, vows: Vows) {
+  claim every vow in vows {
+    if occasion.breaks(choice, vow) { occasion.vow_broken_by(choice, vows) == vow }
+  }
 }
 
 pub fn Occasion.vow_broken_by(self, choice: Choice, vows: [Vow]) -> Vow? {

@@ -12,10 +12,20 @@ pub fn hardest_conflict(life: Life, candidates: [Occasion]) -> Occasion? {
     none => every candidate in candidates { not candidate.is_conflict(life.vows) }
   }
 
+  claim if result is some(found) {
+    every other in candidates {
+      if other.is_conflict(life.vows) { least_harm(life, other) <= least_harm(life, found) }
+    }
+  }
+
   candidates.filter(it => it.is_conflict(life.vows)).max_by(it => least_harm(life, it))
 }
 
 fn least_harm(life: Life, occasion: Occasion) -> Size {
+  spec choices = occasion.scene.choices
+  claim every choice in choices { result <= life.at_risk(occasion, choice).size }
+  claim any choice in choices { result == life.at_risk(occasion, choice).size }
+
   harms = occasion.scene.choices.map(choice => life.at_risk(occasion, choice).size)
   harms.min() else panic("a scene has no choices")
 }
