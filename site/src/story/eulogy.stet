@@ -1,4 +1,5 @@
 // What the lane says about you afterwards.
+import ../rules/legacy { Legacy, legacy_of }
 import ../rules/life { Life, Plan, by_house }
 import ../rules/neighbors { Neighbor }
 import ../rules/vows { Deed, Vow }
@@ -35,8 +36,7 @@ fn opening(life: Life) -> Text {
 }
 
 fn passage(life: Life, vow: Vow) -> Passage {
-  standing = life.resting_on(vow)
-  lost = life.latest_plans(vow).filter(plan => not plan.stands())
+  Legacy { standing, lost } = legacy_of(life, vow)
 
   var paragraphs: List<Text> = ["{record(life, vow)} {what_stood(standing, lost)}"]
   if not lost.is_empty() { paragraphs.push(what_fell(lost)) }
