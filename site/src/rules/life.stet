@@ -39,6 +39,8 @@ pub fn Plan.is_like(self, other: Plan) -> Bool {
 
 // In the order that their lanterns hang, from left to right.
 pub fn by_house(plans: [Plan]) -> List<Plan> {
+  claim is_permutation(result, plans)
+
   plans.sorted_by(plan => (Int(plan.neighbor), Int(plan.depth)))
 }
 

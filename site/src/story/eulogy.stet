@@ -1,6 +1,6 @@
 // What the lane says about you afterwards.
 import ../rules/legacy { Legacy, legacy_of }
-import ../rules/life { Life, Plan, by_house }
+import ../rules/life { Life, Plan, by_house, relies }
 import ../rules/neighbors { Neighbor }
 import ../rules/vows { Deed, Vow }
 import ./calendar
@@ -12,12 +12,64 @@ pub data Passage { vow: Vow, paragraphs: List<Text>, tributes: List<Tribute> }
 pub data Eulogy { title: Text, opening: Text, passages: List<Passage>, closing: List<Text> }
 
 pub fn eulogy_for(name: Str, life: Life) -> Eulogy {
+  claim result.passages.size == life.vows.size
+  claim every i, vow in life.vows {
+    told = result.passages[i]
+    told.vow == vow
+      and names_every_plan(told, life)
+      and lists_just(told, legacy_of(life, vow))
+      and has_due_tributes(told, life)
+  }
+
   Eulogy {
     title: if name.is_empty() { "For our neighbor" } else { "For {name}" },
     opening: opening(life),
     passages: life.vows.map(vow => passage(life, vow)),
     closing: closing(life),
   }
+}
+
+// Every plan that ever rested on the vow is named: in the first paragraph if it stands at the end,
+// and otherwise in the second.
+spec fn names_every_plan(told: Passage, life: Life) -> Bool {
+  every plan in life.plans {
+    if plan.vow == told.vow {
+      place = if relies(life.plans, plan.neighbor, plan.vow, plan.depth) { 0 } else { 1 }
+      told.paragraphs.get(place) is some(paragraph) and paragraph.contains(hope_of(plan).name)
+    }
+  }
+}
+
+// Its lists have no other plans, and it only speaks of a loss if there was one.
+spec fn lists_just(told: Passage, legacy: Legacy) -> Bool {
+  told.paragraphs.size == (if legacy.lost.is_empty() { 1 } else { 2 })
+    and (legacy.standing.is_empty()
+      or told.paragraphs[0].ends_with("holding up {names(legacy.standing)}."))
+    and (legacy.lost.is_empty()
+      or told.paragraphs[1].starts_with("It had once held up {names(legacy.lost)}. "))
+}
+
+// A neighbor speaks just if their stake still stands, and then speaks of that stake.
+spec fn has_due_tributes(told: Passage, life: Life) -> Bool {
+  are_all_due = every spoken in told.tributes {
+    any plan in life.plans { is_standing_stake(plan, told.vow) and is_about(spoken, plan) }
+  }
+
+  are_all_given = every plan in life.plans {
+    if is_standing_stake(plan, told.vow) {
+      any spoken in told.tributes { is_about(spoken, plan) }
+    }
+  }
+
+  are_all_due and are_all_given
+}
+
+spec fn is_standing_stake(plan: Plan, vow: Vow) -> Bool {
+  plan.stands() and plan.vow == vow and plan.depth == :stake
+}
+
+spec fn is_about(spoken: Tribute, plan: Plan) -> Bool {
+  spoken.speaker == plan.neighbor and spoken.words == tribute_for(plan)
 }
 
 table manner_of_going(deed: Deed) -> Str {
@@ -36,13 +88,31 @@ fn opening(life: Life) -> Text {
 }
 
 fn passage(life: Life, vow: Vow) -> Passage {
+  claim result.vow == vow
+  claim names_every_plan(result, life)
+  claim lists_just(result, legacy_of(life, vow))
+  claim has_due_tributes(result, life)
+
   Legacy { standing, lost } = legacy_of(life, vow)
 
   var paragraphs: List<Text> = ["{record(life, vow)} {what_stood(standing, lost)}"]
   if not lost.is_empty() { paragraphs.push(what_fell(lost)) }
 
-  stakes = standing.filter(plan => plan.depth == :stake)
-  Passage { vow, paragraphs, tributes: by_house(stakes).map(tribute) }
+  Passage { vow, paragraphs, tributes: tributes(standing) }
+}
+
+fn tributes(standing: [Plan]) -> List<Tribute> {
+  claim every spoken in result {
+    any plan in standing { plan.depth == :stake and is_about(spoken, plan) }
+  }
+
+  claim every plan in standing {
+    if plan.depth == :stake {
+      any spoken in result { is_about(spoken, plan) }
+    }
+  }
+
+  by_house(standing.filter(plan => plan.depth == :stake)).map(tribute)
 }
 
 // The subject reads as in "her first business".
@@ -84,7 +154,12 @@ fn what_fell(lost: [Plan]) -> Text {
   "It had once held up {names(lost)}. {hope_of(worst).upset}"
 }
 
-fn names(plans: [Plan]) -> Text { listed(by_house(plans).map(plan => hope_of(plan).name)) }
+fn names(plans: [Plan]) -> Text {
+  claim every plan in plans { result.contains(hope_of(plan).name) }
+  claim result == listed(by_house(plans).map(plan => hope_of(plan).name))
+
+  listed(by_house(plans).map(plan => hope_of(plan).name))
+}
 
 // A price only counts if it was paid to keep a vow.
 fn closing(life: Life) -> List<Text> {

@@ -4,6 +4,8 @@ import ../rules/setting { Setting }
 
 // As in "tea, noodles and clocks".
 pub fn listed(items: [Text]) -> Text {
+  claim every item in items { result.contains(item) }
+
   last = items.last() else return ""
   if items.size == 1 { last } else { "{items[..items.size - 1].join(", ")} and {last}" }
 }
