@@ -6,18 +6,21 @@ import ./rules/vows { Deed, Vow }
 import ./story/hopes { expected_name }
 
 // A scene as the page words it, with the deed that each of its choices reads as.
-pub data Sight { dateline: Text, witnesses: List<Neighbor>, ways: List<Deed?> }
+pub data Sight { title: Text, dateline: Text, witnesses: List<Neighbor>, ways: List<Deed?> }
+
+// As in "your second winter".
+pub fn Sight.date(self) -> Text { @dateline.cut_text(" · ").0.lower_ascii() }
 
 pub type Lantern = (Neighbor, Depth)
 
-// What there is to remember of one vow. `sightings` has a name for each time that its owner saw the
-// vow kept since it was last broken, and `fallen` has every plan that a break has disturbed.
+// What there is to remember of one vow. `kept_since_break` has the scenes in which it was kept since
+// it was last broken, and `fallen` has every plan that a break has disturbed.
 pub data Tally {
   vow: Vow,
-  sightings: List<Neighbor> = [],
+  kept_since_break: List<Sight> = [],
   fallen: List<Lantern> = [],
   times_kept: Int = 0,
-  times_broken: Int = 0,
+  broken_in: List<Sight> = [],
 }
 
 pub fn Tally.binds(self, sight: Sight) -> Bool {
@@ -42,19 +45,23 @@ pub fn Tally.is_kept_by(self, way: Deed?, sight: Sight) -> Bool {
 pub fn Tally.note(edit self, way: Deed?, sight: Sight) {
   if @is_broken_by(way, sight) {
     @fallen += @standing()
-    @sightings = []
-    @times_broken += 1
+    @kept_since_break = []
+    @broken_in.push(sight)
   } else if @is_kept_by(way, sight) {
-    @sightings += sight.witnesses
+    @kept_since_break.push(sight)
     @times_kept += 1
   }
+}
+
+pub fn Tally.seen_by(self, neighbor: Neighbor) -> List<Sight> {
+  @kept_since_break.filter(sight => sight.witnesses.has(neighbor))
 }
 
 // The plans that rest on the vow, from left to right.
 pub fn Tally.standing(self) -> List<Lantern> {
   var plans = List<Lantern>()
   for neighbor in Neighbor.all {
-    seen = @sightings.count(it => it == neighbor)
+    seen = @seen_by(neighbor).size
     if seen >= 1 { plans.push((neighbor, :habit)) }
     if seen >= 2 { plans.push((neighbor, :stake)) }
   }

@@ -7,7 +7,7 @@ import ./player { open_life }
 import ./rules/life { Plan }
 import ./rules/neighbors { Neighbor }
 import ./rules/vows { Circumstance, Deed, Vow }
-import ./story/hopes { Hope, hope_of }
+import ./story/hopes { Hope, hope_of, tribute_for }
 import ./story/phrases { listed }
 import ./story/readings { reading_of }
 
@@ -27,6 +27,7 @@ fn drawn_in(tab: BrowserTab, selector: Str) -> List<Neighbor> {
 fn read_scene(tab: BrowserTab) -> Sight {
   title = only_text(tab, "h2")
   Sight {
+    title,
     dateline: only_text(tab, ".dateline"),
     witnesses: named_in(only_text(tab, ".witnesses")),
     ways: tab.texts(css(".choice strong")).map(label => reading_of(title, label)),
@@ -78,9 +79,11 @@ fn enter(tab: BrowserTab, index: Int, tallies: [Tally]) {
   expect trial == (tested.map(tally => "Tests {tally.vow.sworn()}") else "No vow binds you here.")
 }
 
-fn words_for(vow: Vow, plan: Lantern) -> Hope {
-  hope_of(Plan { neighbor: plan.0, vow, depth: plan.1, made: 0 })
+fn as_plan(vow: Vow, plan: Lantern) -> Plan {
+  Plan { neighbor: plan.0, vow, depth: plan.1, made: 0 }
 }
+
+fn words_for(vow: Vow, plan: Lantern) -> Hope { hope_of(as_plan(vow, plan)) }
 
 // The news of a day, given the tallies from before it.
 fn check_news(tab: BrowserTab, way: Deed?, sight: Sight, tallies: [Tally]) {
@@ -88,7 +91,8 @@ fn check_news(tab: BrowserTab, way: Deed?, sight: Sight, tallies: [Tally]) {
   for tally in tallies.filter(it => it.is_broken_by(way, sight)) {
     headings.push("Broken {tally.vow.sworn()}")
     upsets += tally.standing().map(plan => words_for(tally.vow, plan).upset)
-    expect drawn_in(tab, ".news.broken") == Neighbor.all.filter(it => tally.sightings.has(it))
+    expect drawn_in(tab, ".news.broken")
+      == Neighbor.all.filter(it => not tally.seen_by(it).is_empty())
   }
 
   for tally in tallies.filter(it => it.is_kept_by(way, sight)) {
@@ -127,8 +131,65 @@ fn check_cords(tab: BrowserTab, tallies: [Tally]) {
 
   expect tab.texts(css(".account small")) == tallies.map(tally => {
     resting = tally.standing().size.with_noun("plan", "plans")
-    "{resting} · kept {tally.times_kept} · broken {tally.times_broken}"
+    "{resting} · kept {tally.times_kept} · broken {tally.broken_in.size}"
   })
+}
+
+fn check_account(tab: BrowserTab, position: Int, tally: Tally) {
+  tab.click(css(".account.vow-{position}"))
+  expect tab.texts(css(".accounts li.broken strong")) == tally.names(tally.lost())
+  expect tab.texts(css(".accounts li:not(.broken) strong")) == tally.names(tally.standing())
+  expect tab.texts(css(".accounts li:not(.broken) small"))
+    == tally.standing().map(((maker, depth)) => {
+      sight = tally.seen_by(maker)[if depth == :habit { 0 } else { 1 }]
+      "Saw it kept in {sight.date()} ({sight.title})."
+    })
+
+  tab.click("Close")
+}
+
+fn expected_record(tally: Tally) -> Text {
+  kept = match tally.times_kept {
+    0 => "We never saw you keep it."
+    1 => "We saw you keep it once."
+    2 => "We saw you keep it twice."
+    count => "We saw you keep it {count} times."
+  }
+
+  breaks = tally.broken_in.map(it => if it.title == "The flood" { "the flood" } else { it.date() })
+  broken = if breaks.is_empty() {
+    "You never broke it."
+  } else {
+    "You broke it in {listed(breaks)}."
+  }
+
+  stood = if not tally.standing().is_empty() {
+    "At the end it was holding up {listed(tally.names(tally.standing()))}."
+  } else if not tally.fallen.is_empty() {
+    "At the end nothing rested on it."
+  } else {
+    "None of us ever built anything on it. Perhaps that one was just for you."
+  }
+
+  "{kept} {broken} {stood}"
+}
+
+fn check_passage(tab: BrowserTab, position: Int, tally: Tally) {
+  passage = ".eulogy section:nth-of-type({position + 1})"
+  expect only_text(tab, "{passage} h3") == tally.vow.sworn()
+
+  paragraphs = tab.texts(css("{passage} p"))
+  expect paragraphs[0] == expected_record(tally)
+  expect paragraphs.size == if tally.lost().is_empty() { 1 } else { 2 }
+  if paragraphs.get(1) is some(lament) {
+    losses = "It had once held up {listed(tally.names(tally.lost()))}."
+    expect tally.lost().any(plan => lament == "{losses} {words_for(tally.vow, plan).upset}")
+  }
+
+  stakes = tally.standing().filter(plan => plan.1 == :stake)
+  expect drawn_in(tab, passage) == stakes.map(plan => plan.0)
+  expect tab.texts(css("{passage} blockquote"))
+    == stakes.map(plan => tribute_for(as_plan(tally.vow, plan)).replace("\n", " "))
 }
 
 fn live_and_check(vows: List<Vow>, seed: Int) {
@@ -157,6 +218,11 @@ fn live_and_check(vows: List<Vow>, seed: Int) {
     for edit tally in tallies { tally.note(sight.ways[chosen], sight) }
     check_cords(tab, tallies)
     tab.click(css(".onward button"))
+  }
+
+  for position, tally in tallies {
+    check_passage(tab, position, tally)
+    check_account(tab, position, tally)
   }
 }
 
