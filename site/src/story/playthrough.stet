@@ -13,8 +13,18 @@ pub type Step = visit(Size) | choose(Size) | go_on
 pub Step is Json
 
 pub type Playthrough { pub readonly life: Life, pub readonly stage: Stage, seed: Int }
+  // You only ever did what a scene offered.
+  claim every day in @life.days { day.occasion.scene.choices.has(day.choice) }
+  // The news is of the latest day, and the eulogy comes only after the last.
+  claim match @stage {
+    :wandering(_) | :deciding(_) => @life.days.size < calendar.days_in_a_life
+    :reflecting(day) => @life.days.last() == day and @life.days.size <= calendar.days_in_a_life
+    :mourned => @life.days.size == calendar.days_in_a_life
+  }
 
 pub fn Playthrough.new(take vows: Vows, seed: Int, steps: [Step] = []) -> Playthrough {
+  claim result.life.vows == vows
+
   life = Life(vows)
   stage = next_stage(life, seed)
   var playthrough = Playthrough { life, stage, seed }
@@ -24,6 +34,23 @@ pub fn Playthrough.new(take vows: Vows, seed: Int, steps: [Step] = []) -> Playth
 
 // A step that makes no sense at this stage does nothing.
 pub fn Playthrough.advance(edit self, step: Step) {
+  claim @life.vows == old @life.vows
+
+  // A door leads to the scene that it offered.
+  claim if (old @stage, step) is (:wandering(offers), :visit(index)) and index < offers.size {
+    @stage == :deciding(offers[index])
+  }
+
+  // The day that's lived is the scene that you were shown and the choice that you made. No other
+  // step touches a plan.
+  claim if (old @stage, step) is (:deciding(shown), :choose(index))
+      and index < shown.scene.choices.size {
+    lived = Day { occasion: shown, choice: shown.scene.choices[index] }
+    @life.days == old @life.days + [lived] and @stage == :reflecting(lived)
+  } else {
+    identical(@life, old @life)
+  }
+
   match (copy @stage, step) {
     (:wandering(offers), :visit(index)) => @stage = :deciding(offers.get(index) else return)
     (:deciding(occasion), :choose(index)) => {

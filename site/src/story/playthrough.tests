@@ -31,8 +31,7 @@ test "any life lasts sixteen days, repeats no scene, and ends in the flood" (see
   expect titles.size == 16 and Set.of(titles).size == 16 and titles.last() == "The flood"
 }
 
-test "each pair of vows that can meet collides once, and then all three do" (seed: u16) {
-  vows = random_vows(seed)
+fn expect_each_collision(vows: Vows, seed: Int) {
   stages = random_life(vows, seed)
   occasions = stages[stages.size - 1].life.days.map(day => day.occasion)
   pairs = [(vows[0], vows[1]), (vows[0], vows[2]), (vows[1], vows[2])]
@@ -42,6 +41,26 @@ test "each pair of vows that can meet collides once, and then all three do" (see
   }
 
   expect occasions[15].is_conflict(vows) == pairs.all(pair => can_meet(pair.0.when, pair.1.when))
+}
+
+test "each pair of vows that can meet collides once, and then all three do" (seed: u16) {
+  expect_each_collision(random_vows(seed), seed)
+}
+
+test "the vows collide like that for all 4,320 sets of three" {
+  whens = [each(0..6), each(0..6), each(0..6)]
+  var seed = (whens[0] * 36 + whens[1] * 6 + whens[2]) * 20
+  for first in 0..6 {
+    for second in first + 1..6 {
+      for third in second + 1..6 {
+        deeds = [first, second, third]
+        vows =
+          List.filled_by(3, i => Vow { deed: Deed.all[deeds[i]], when: Circumstance.all[whens[i]] })
+        expect_each_collision(vows, seed)
+        seed += 1
+      }
+    }
+  }
 }
 
 test "an ordinary day has a door where a vow is tested, and no conflict" (seed: u16) {
