@@ -94,6 +94,15 @@ test "the story goes on when the browser's storage is full" {
   expect tab.count(css(".is-lit")) == 2
 }
 
+test "a life can be begun and left when the browser's storage is full" {
+  tab = open_tab("/")
+  tab.set_storage_full(true)
+  tab.click("Swear, and move in")
+  tab.click("Start over")
+  tab.click("Leave")
+  expect tab.is_visible("Swear, and move in")
+}
+
 test "on a phone, the longest vows fit and each new screen opens at its top" {
   set_time_limit(120s)
   tab = open_tab("/")

@@ -18,16 +18,19 @@ pub live name = @store.value.game?.name else ""
 
 pub fn begin(chosen_name: Str, vows: Vows) {
   seed = Random.below(1_000_000_000)
-  @store.set(Saved { game: Game { name: chosen_name, vows, seed } })
+  save(Saved { game: Game { name: chosen_name, vows, seed } })
 }
 
 pub fn advance(step: Step) {
-  drawn = copy @store.value
-
-  // If another tab has just moved on, this step was meant for a scene that's over.
-  @store.change(saved => {
-    if saved == drawn and edit saved.game is some(game) { game.steps.push(step) }
-  })
+  var next = copy @store.value
+  if edit next.game is some(game) { game.steps.push(step) }
+  save(next)
 }
 
-pub fn start_over() { @store.set(Saved {}) }
+pub fn start_over() { save(Saved {}) }
+
+// If another tab has just moved on, this change was meant for a screen that's over.
+fn save(next: Saved) {
+  drawn = copy @store.value
+  @store.change(saved => if saved == drawn { saved = next })
+}

@@ -4,14 +4,15 @@ import test_tabs { BrowserTab, css, open_tab }
 // Vows never to hurry, never to refuse tea, and never to lie in the rain.
 pub const usual_vows = `[{"deed":"hurry","when":"always"},{"deed":"refuse_tea","when":"always"},{"deed":"lie","when":"in_the_rain"}]`
 
+// A life as the browser stores it.
+pub fn saved_life(vows: Str = usual_vows, seed: Int = 7, steps: Str = "[]") -> Text {
+  "\{\"game\":\{\"name\":\"Thu\",\"vows\":{vows},\"seed\":{seed},\"steps\":{steps}\}\}"
+}
+
 // Opens the page at the start of a life whose story is always the same.
 pub fn open_life(vows: Str = usual_vows, seed: Int = 7) -> BrowserTab {
   tab = open_tab("/")
-  tab.store(
-    :local,
-    "life",
-    "\{\"game\":\{\"name\":\"Thu\",\"vows\":{vows},\"seed\":{seed},\"steps\":[]\}\}",
-  )
+  tab.store(:local, "life", saved_life(vows: vows, seed: seed))
   tab
 }
 

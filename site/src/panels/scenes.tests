@@ -1,5 +1,5 @@
 import test_tabs { css, open_tab }
-import ../player { after_days, open_life, pick }
+import ../player { after_days, open_life, pick, saved_life, usual_vows }
 
 with test_tabs
 
@@ -131,8 +131,40 @@ test "two tabs take turns at the same life" {
   expect first.texts(css("h2")) == ["Walk on at the same pace"]
 }
 
+test "a choice that another tab has already made isn't made again in a later scene" {
+  tab = open_life()
+  pick(tab, "The crossing")
+  ahead = saved_life(steps: `[{"visit":1},{"choose":0},"go_on",{"visit":0}]`)
+  tab.store(:local, "life", ahead, is_heard: false)
+  pick(tab, "Lunge after the hat")
+  tab.reload()
+  expect tab.count(css(".choice")) == 2
+  expect tab.texts(css(".account small"))[0] == "2 plans · kept 1 · broken 0"
+}
+
+test "swearing in a tab that has fallen behind doesn't erase a life that's under way" {
+  tab = open_tab("/")
+  tab.store(:local, "life", saved_life(steps: `[{"visit":1}]`), is_heard: false)
+  tab.click("Swear, and move in")
+  expect tab.texts(css("h2")) == ["The crossing"]
+}
+
+test "nor does leaving a eulogy in a tab that has fallen behind" {
+  tab = after_days(16)
+  tab.store(:local, "life", saved_life(steps: `[{"visit":1}]`), is_heard: false)
+  tab.click("Live another life")
+  expect tab.texts(css("h2")) == ["The crossing"]
+}
+
 test "a saved life that can't be read gives way to a fresh start" {
   tab = open_life(vows: `[{"deed":"hurry","when":"always"}]`)
+  expect tab.is_visible("Swear, and move in")
+  tab.click("Swear, and move in")
+  expect tab.texts(css("h2")) == ["Where will you go?"]
+}
+
+test "a saved life with two vows about one deed is refused" {
+  tab = open_life(vows: usual_vows.replace("refuse_tea", "lie"))
   expect tab.is_visible("Swear, and move in")
 }
 
