@@ -1,4 +1,4 @@
-import test_tabs { BrowserTab, css, open_tab, wait }
+import test_tabs { BrowserTab, css, open_blank_tab, open_tab, wait }
 import ../player { after_days }
 
 with test_tabs
@@ -39,4 +39,11 @@ test "the street can be paused and played" {
   expect not moves_in_a_second(tab)
   tab.click("Play the street")
   expect moves_in_a_second(tab)
+}
+
+test "the street starts paused for someone who has asked for less motion" {
+  tab = open_blank_tab()
+  tab.set_reduced_motion(true)
+  tab.visit("/")
+  expect tab.is_visible("Play the street") and not moves_in_a_second(tab)
 }
