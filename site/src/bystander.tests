@@ -13,8 +13,8 @@ pub fn Sight.date(self) -> Text { @dateline.cut_text(" · ").0.lower_ascii() }
 
 pub type Lantern = (Neighbor, Depth)
 
-// What there is to remember of one vow. `kept_since_break` has the scenes in which it was kept since
-// it was last broken, and `fallen` has every plan that a break has disturbed.
+// What there is to remember of one vow. `kept_since_break` has the scenes in which it was kept
+// since it was last broken, and `fallen` has every plan that a break has disturbed.
 pub data Tally {
   vow: Vow,
   kept_since_break: List<Sight> = [],

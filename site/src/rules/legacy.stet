@@ -50,8 +50,6 @@ proof fn has_a_latest_try(life: Life, plan: Plan) {
   if life.plans.first_where(other => other.is_like(plan) and other.made > plan.made)
       is some(later) {
     has_a_latest_try(life, later)
-  } else {
-    prove life.latest_plans(plan.vow).has(plan)
   }
 }
 

@@ -40,6 +40,7 @@ pub fn Plan.is_like(self, other: Plan) -> Bool {
 // In the order that their lanterns hang, from left to right.
 pub fn by_house(plans: [Plan]) -> List<Plan> {
   claim is_permutation(result, plans)
+  claim every i in 1..result.size { Int(result[i - 1].neighbor) <= Int(result[i].neighbor) }
 
   plans.sorted_by(plan => (Int(plan.neighbor), Int(plan.depth)))
 }
@@ -71,12 +72,7 @@ pub type Life {
   }
   // Nobody is led to stake anything on a single day, or on what they saw before a break.
   claim every plan in @plans {
-    if plan.depth == :stake {
-      any earlier in 0..plan.made {
-        @days[earlier].shows(plan.neighbor, plan.vow)
-          and every day in earlier..plan.made { not @days[day].breaks(plan.vow) }
-      }
-    }
+    if plan.depth == :stake { was_seen_before(@days, plan) }
   }
   // Nobody holds the same plan twice. It's only made again after it has been disturbed.
   claim are_never_doubled(@plans)
@@ -88,6 +84,14 @@ spec fn sightings(days: [Day], neighbor: Neighbor, vow: Vow) -> Int {
   last = days.last() else return 0
   if last.breaks(vow) { return 0 }
   sightings(days[..days.size - 1], neighbor, vow) + if last.shows(neighbor, vow) { 1 } else { 0 }
+}
+
+// Whether a plan's maker had already seen its vow kept, with no break since, when they made it.
+spec fn was_seen_before(days: [Day], plan: Plan) -> Bool {
+  any earlier in 0..plan.made {
+    days[earlier].shows(plan.neighbor, plan.vow)
+      and every day in earlier..plan.made { not days[day].breaks(plan.vow) }
+  }
 }
 
 // Whether a neighbor has some try at this plan that still stands.
@@ -171,37 +175,24 @@ pub fn Life.live_through(edit self, day: Day) {
   var plans = @plans.map(plan => plan.after(day, index))
   for done, vow in @vows {
     invariant are_never_doubled(plans)
-    invariant every plan in plans {
-      if plan.disturbed == index { day.breaks(plan.vow) }
-    }
-
-    invariant every i, other in @vows {
-      every neighbor: Neighbor {
-        has_earned_plans(plans, neighbor, other, seen_so_far(@days, day, neighbor, other, i < done))
-      }
-    }
+    invariant are_explained(plans, @days, day)
+    invariant are_earned_so_far(plans, self, day, done, 0)
 
     for seen, neighbor in Neighbor.all {
       invariant witnesses_rely(plans, day, vow, Neighbor.all[..seen])
       invariant are_never_doubled(plans)
-      invariant every plan in plans {
-        if plan.disturbed == index { day.breaks(plan.vow) }
-      }
-
-      invariant every i, other in @vows {
-        every someone: Neighbor {
-          is_counted = i < done or (i == done and Int(someone) < seen)
-          has_earned_plans(
-            plans,
-            someone,
-            other,
-            seen_so_far(@days, day, someone, other, is_counted),
-          )
-        }
-      }
+      invariant are_explained(plans, @days, day)
+      invariant are_earned_so_far(plans, self, day, done, seen)
 
       if not day.shows(neighbor, vow) { continue }
       depth = next_depth(plans, neighbor, vow) else continue
+
+      // A stake follows a habit from an earlier day, whose sighting is the first of the two.
+      prove if depth == :stake { relies(@plans, neighbor, vow, :habit) }
+      prove if depth == :stake {
+        was_seen_before(@days, Plan { neighbor, vow, depth, made: index })
+      }
+
       plans.push(Plan { neighbor, vow, depth, made: index })
     }
   }
@@ -210,10 +201,25 @@ pub fn Life.live_through(edit self, day: Day) {
   @days.push(day)
 }
 
-// A neighbor's sightings partway through a day, on which any break is dealt with first.
-spec fn seen_so_far(days: [Day], day: Day, neighbor: Neighbor, vow: Vow, is_counted: Bool) -> Int {
-  if day.breaks(vow) { return 0 }
-  sightings(days, neighbor, vow) + if is_counted and day.shows(neighbor, vow) { 1 } else { 0 }
+// Each stake follows an earlier sighting, and each plan that fell today had its vow broken.
+spec fn are_explained(plans: [Plan], days: [Day], today: Day) -> Bool {
+  every plan in plans {
+    (plan.depth == :habit or was_seen_before(days, plan))
+      and (plan.disturbed != days.size or today.breaks(plan.vow))
+  }
+}
+
+// Partway through a day, any break has been dealt with. So have the first `done` vows, and the
+// first `seen` neighbors for the vow after those.
+spec fn are_earned_so_far(plans: [Plan], before: Life, day: Day, done: Int, seen: Int) -> Bool {
+  every i, vow in before.vows {
+    every neighbor: Neighbor {
+      is_counted = i < done or (i == done and Int(neighbor) < seen)
+      earlier = if day.breaks(vow) { 0 } else { sightings(before.days, neighbor, vow) }
+      today = if is_counted and day.shows(neighbor, vow) { 1 } else { 0 }
+      has_earned_plans(plans, neighbor, vow, earlier + today)
+    }
+  }
 }
 
 spec fn witnesses_rely(plans: [Plan], day: Day, vow: Vow, neighbors: [Neighbor]) -> Bool {
