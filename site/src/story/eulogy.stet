@@ -42,9 +42,16 @@ spec fn names_every_plan(told: Passage, life: Life) -> Bool {
 
 // Its lists have no other plans, and it only speaks of a loss if there was one.
 spec fn lists_just(told: Passage, legacy: Legacy) -> Bool {
+  ending = if not legacy.standing.is_empty() {
+    "it was holding up {names(legacy.standing)}."
+  } else if not legacy.lost.is_empty() {
+    "nothing rested on it."
+  } else {
+    "just for you."
+  }
+
   told.paragraphs.size == (if legacy.lost.is_empty() { 1 } else { 2 })
-    and (legacy.standing.is_empty()
-      or told.paragraphs[0].ends_with("holding up {names(legacy.standing)}."))
+    and told.paragraphs[0].ends_with(ending)
     and (legacy.lost.is_empty()
       or told.paragraphs[1].starts_with("It had once held up {names(legacy.lost)}. "))
 }
