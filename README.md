@@ -40,41 +40,67 @@ The first three are the brief's.
 
 ## What's proved
 
-These hold for any vows and any run of days. The claims are in site/src/rules.
+These hold for any vows and any run of days. The claims are in site/src/rules, and in
+story/playthrough.stet and story/eulogy.stet.
 
-- Every plan dates from a day on which its maker was present, the vow's circumstance held, and you
-  passed up a way to break it. Everyone who sees that has a plan resting on the vow afterwards.
-- A day disturbs each standing plan whose vow it breaks, and changes no other. Those are the same
-  plans that `at_risk` lists beforehand, from which the warning is written.
-- `is_conflict` is true just when every action breaks a vow.
-- The search for a conflict returns only a conflict, and finds one if any of its candidates is.
+- **Rule 1.** Every plan rests on a vow that you swore. It dates from a day on which its maker was
+  present, the vow's circumstance held, and you passed up a way to break it.
+- **Rule 2.** `is_conflict` is true just when every action breaks a vow. The search for a conflict
+  finds one if any of its candidates is, and takes the one whose gentlest way disturbs most plans.
+- **Rule 3.** A day disturbs each standing plan whose vow it breaks, and changes no other. Those are
+  the same plans that `at_risk` lists beforehand. A choice breaks one vow at most.
+- **Rule 4.** A neighbor has a habit just when they've seen the vow kept since its last break, and a
+  stake just when they've seen that twice. Nobody holds the same plan twice at once.
+- **Rule 5.** Outside its circumstance, no choice keeps a vow or breaks it.
+- **The steps.** A door leads to the scene that it offered. The day that's lived is that scene with
+  the choice that you made, and no other step touches a plan. The eulogy comes only after the
+  sixteenth day.
+- **The eulogy.** Each vow has a passage, which names every plan that ever rested on it. One list
+  has just those that stand at the end, and another has just those that fell and weren't made again.
+  A neighbor gives a tribute just if their stake still stands.
+
+The proofs stop at values: none says what the page draws, or what a piece of prose means. They take
+as given when each circumstance holds, which deed each choice is marked with, and which words go
+with each plan. Those are tested.
+
+## What's checked at run time
+
+Rule 6 is part of the type of a set of vows. A saved life that breaks it isn't loaded, and the
+builder's changes are checked as they're made.
 
 ## What's only tested
 
-- That each circumstance holds when its words say, and that to break a vow is to do its action in
-  its circumstance. The proofs take those as given.
-- Rule 4, against a plain count of sightings, and rules 6 and 7. The candidates that the search is
-  given, and its preference for the hardest conflict.
-- Everything that the page shows: the conflict banner, the warnings, the lanterns, the counts and the
-  eulogy. Tests read them back from one life that was worked out by hand. Six more lives, with random
-  vows, check that what happens is what the page said would happen.
-- Saving, reloading, two tabs, double clicks, and a phone's width.
+- **What the page shows.** lives.tests plays twelve whole lives, which between them have each action
+  in each circumstance. It holds them to a plain tally in bystander.tests, which reads only the page
+  and uses none of the game's rules. That covers the doors, the conflict banner, the warnings, the
+  witnesses' names and faces, the news, the lanterns, the cards, and the eulogy's counts, dates,
+  lists and tributes. The eulogy's opening and its list of prices, the knots and the bar of seasons
+  are checked on fixed lives alone.
+- **That a choice's mark fits its words.** story/readings.tests lists what all 84 choices read as, so
+  a test fails if one is added, reworded or marked differently. The list is one reader's judgment.
+- **That each plan has the right name,** against a list of all 72 in story/hopes.tests.
+- **That each circumstance holds when its words say.**
+- **Rule 7,** on one life for each of the 4,320 sets of vows, and on random lives.
+- Saving, replaying and reloading, a tab that has fallen behind another, double clicks, reduced
+  motion and a phone's width.
 - That no scooter touches the walker, in ten minutes of traffic.
 
-Nothing checks that a scene's prose fits the action that it's marked with.
+Nothing checks the rest of the prose: that a scene's text and outcomes fit its choices, its hour and
+its witnesses, or that a plan's story fits its name.
 
 ## The code
 
 | In site/src | What's there |
 |-|-|
-| rules/ | Vows, occasions, plans and the search for conflicts |
+| rules/ | Vows, occasions, plans, what rested on each vow, and the search for conflicts |
 | story/ | The scenes, the neighbors' plans in words, the storyteller and the eulogy |
 | street/ | The picture |
 | panels/ | The screens beside it |
 | game.stet, draft.stet | The saved life, and the vows that are being built |
 
 A saved life is just its vows, a seed and the steps taken, and is replayed through the rules. So
-adding or reordering scenes changes the story of a life that's already under way.
+adding or reordering scenes changes the story of a life that's already under way. If another tab has
+changed the life without this one hearing of it, the next click here only catches up.
 
 The page uses Stet's look, icons, dialog, tabs, toasts and tooltips. It leaves out combobox, since a
 choice of six fits a plain select, and extra/data_table, since a vow's plans are a short list of
