@@ -71,13 +71,13 @@ builder's changes are checked as they're made.
 ## What's only tested
 
 - **What the page shows.** lives.tests plays twelve whole lives, which between them have each action
-  in each circumstance. It holds them to a plain tally in bystander.tests, which reads only the page
-  and uses none of the game's rules. That covers the doors, the conflict banner, the warnings, the
-  witnesses' names and faces, the news, the lanterns, the cards, and the eulogy's counts, dates,
-  lists and tributes. The eulogy's opening and its list of prices, the knots and the bar of seasons
-  are checked on fixed lives alone.
-- **That a choice's mark fits its words.** story/readings.tests lists what all 84 choices read as, so
-  a test fails if one is added, reworded or marked differently. The list is one reader's judgment.
+  in each circumstance. It holds them to a plain tally in bystander.tests, which goes by the page and
+  the two lists below, and uses none of the game's rules. That covers the doors, the conflict
+  banner, the warnings, the witnesses' names and faces, the news, the lanterns, the cards, and the
+  eulogy's counts, dates, lists and tributes. The eulogy's opening and its list of prices, the knots
+  and the bar of seasons are checked on fixed lives alone.
+- **That a choice's mark fits its words.** story/readings.tests lists what all 84 choices read as,
+  so a test fails if one is added, reworded or marked differently. It's one reader's judgment.
 - **That each plan has the right name,** against a list of all 72 in story/hopes.tests.
 - **That each circumstance holds when its words say.**
 - **Rule 7,** on one life for each of the 4,320 sets of vows, and on random lives.
