@@ -60,3 +60,10 @@ test "the eulogy is copied as it's shown, and then another life can begin" {
   tab.click("Live another life")
   expect tab.is_visible("Swear, and move in") and tab.count(css(".lantern")) == 0
 }
+
+test "a slip of the hand beside the copy button doesn't erase the eulogy" {
+  tab = after_days(16)
+  tab.click("Live another life")
+  tab.reload()
+  expect tab.texts(css("h2")) == ["For Thu"]
+}
