@@ -1,6 +1,7 @@
 // The life that's being lived. It's saved in the browser, and is the same in every tab.
 import json { Json }
 import storage
+import widgets/dialog
 import ./rules/vows { Vows }
 import ./story/playthrough { Playthrough, Step }
 
@@ -27,7 +28,21 @@ pub fn advance(step: Step) {
   save(next)
 }
 
-pub fn start_over() { save(Saved {}) }
+pub action ask_to_start_over() {
+  skip if running
+
+  is_sure = await dialog.confirm(
+    "Leave the lane?",
+    detail: "This life will be forgotten, and you'll choose three new vows.",
+    accept: "Leave",
+    decline: "Stay",
+    is_destructive: true,
+  )
+
+  if is_sure { start_over() }
+}
+
+fn start_over() { save(Saved {}) }
 
 // If another tab has just moved on, this change was meant for a screen that's over.
 fn save(next: Saved) {

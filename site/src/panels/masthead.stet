@@ -1,25 +1,10 @@
 // The bar along the top: the title, the seasons of your life, and the page's two controls.
 import icons { Icon }
-import widgets/dialog
 import ../game
 import ../rules/life { Day, Life }
 import ../story/calendar
 import ../story/phrases { capitalized }
 import ../story/playthrough { Playthrough }
-
-action ask_to_start_over() {
-  skip if running
-
-  is_sure = await dialog.confirm(
-    "Leave the lane?",
-    detail: "This life will be forgotten, and you'll choose three new vows.",
-    accept: "Leave",
-    decline: "Stay",
-    is_destructive: true,
-  )
-
-  if is_sure { game.start_over() }
-}
 
 pub view Masthead(edit is_moving: Bool) {
   live motion_label = if @is_moving { "Pause the street" } else { "Play the street" }
@@ -32,7 +17,7 @@ pub view Masthead(edit is_moving: Bool) {
         class="ghost icon"
         aria-label="Start over"
         data-tip="Start over"
-        on.click={ask_to_start_over()}
+        on.click={game.ask_to_start_over()}
       >
         <Icon name={icons.rotate_ccw}/>
       </button>

@@ -34,7 +34,7 @@ pub view Mourning(life: Life) {
         <Icon name={icons.clipboard_copy}/>
         "Copy the eulogy"
       </button>
-      <button on.click={game.start_over()}>"Live another life"</button>
+      <button on.click={game.ask_to_start_over()}>"Live another life"</button>
     </div>
   </article>
 }

@@ -58,6 +58,7 @@ test "the eulogy is copied as it's shown, and then another life can begin" {
   expect tab.texts(css(".eulogy :is(h2, h3, p:not(.dateline), blockquote)"))
     .all(it => copied.contains(it))
   tab.click("Live another life")
+  tab.click("Leave")
   expect tab.is_visible("Swear, and move in") and tab.count(css(".lantern")) == 0
 }
 

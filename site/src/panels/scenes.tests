@@ -153,6 +153,7 @@ test "nor does leaving a eulogy in a tab that has fallen behind" {
   tab = after_days(16)
   tab.store(:local, "life", saved_life(steps: `[{"visit":1}]`), is_heard: false)
   tab.click("Live another life")
+  tab.click("Leave")
   expect tab.texts(css("h2")) == ["The crossing"]
 }
 
