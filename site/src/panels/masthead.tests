@@ -47,3 +47,13 @@ test "the street starts paused for someone who has asked for less motion" {
   tab.visit("/")
   expect tab.is_visible("Play the street") and not moves_in_a_second(tab)
 }
+
+test "a yes to leaving one life doesn't erase the next, which another tab has begun" {
+  (first, second) = (after_days(1), open_tab("/"))
+  first.click("Start over")
+  second.click("Start over")
+  second.click("Leave")
+  second.click("Swear, and move in")
+  first.click("Leave")
+  expect second.texts(css("h2")) == ["Where will you go?"]
+}
