@@ -9,6 +9,12 @@ pub fn saved_life(vows: Str = usual_vows, seed: Int = 7, steps: Str = "[]") -> T
   "\{\"game\":\{\"name\":\"Thu\",\"vows\":{vows},\"seed\":{seed},\"steps\":{steps}\}\}"
 }
 
+// The steps of a whole life that always takes the first door and the first way. A conflict has no
+// door, so that step does nothing there.
+pub fn first_ways() -> Text {
+  "[{List.filled(16, Text(`{"visit":0},{"choose":0},"go_on"`)).join(",")}]"
+}
+
 // Opens the page at the start of a life whose story is always the same.
 pub fn open_life(vows: Str = usual_vows, seed: Int = 7) -> BrowserTab {
   tab = open_tab("/")
