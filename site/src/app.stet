@@ -16,7 +16,7 @@ import ./street/street { Street }
 import ./street/tableau { Tableau, tableau_of }
 
 // No control, on any screen, forgets a life without a yes.
-claim before game.start_over() { dialog.confirm returned true }
+claim before game.start_over(_) { dialog.confirm returned true }
 
 var is_moving = not Window.matches_media("(prefers-reduced-motion: reduce)")
 

@@ -19,18 +19,19 @@ pub live name = @store.value.game?.name else ""
 
 pub fn begin(chosen_name: Str, vows: Vows) {
   seed = Random.below(1_000_000_000)
-  save(Saved { game: Game { name: chosen_name, vows, seed } })
+  save(Saved { game: Game { name: chosen_name, vows, seed } }, @store.value)
 }
 
 pub fn advance(step: Step) {
   var next = copy @store.value
   if edit next.game is some(game) { game.steps.push(step) }
-  save(next)
+  save(next, @store.value)
 }
 
 pub action ask_to_start_over() {
   skip if running
 
+  asked_about = copy @store.value
   is_sure = await dialog.confirm(
     "Leave the lane?",
     detail: "This life will be forgotten, and you'll choose three new vows.",
@@ -39,13 +40,13 @@ pub action ask_to_start_over() {
     is_destructive: true,
   )
 
-  if is_sure { start_over() }
+  if is_sure { start_over(asked_about) }
 }
 
-fn start_over() { save(Saved {}) }
+fn start_over(shown: Saved) { save(Saved {}, shown) }
 
-// If another tab has just moved on, this change was meant for a screen that's over.
-fn save(next: Saved) {
-  drawn = copy @store.value
-  @store.change(saved => if saved == drawn { saved = next })
+// `shown` is what the player was looking at. If another tab has moved on since, this change was
+// meant for a screen that's over.
+fn save(next: Saved, shown: Saved) {
+  @store.change(saved => if saved == shown { saved = next })
 }
