@@ -1,4 +1,4 @@
-import test_tabs { BrowserTab, css, open_blank_tab, open_tab, wait }
+import test_tabs { BrowserTab, css, open_blank_tab, open_tab, role, wait }
 import ../player { after_days }
 
 with test_tabs
@@ -56,4 +56,11 @@ test "a yes to leaving one life doesn't erase the next, which another tab has be
   second.click("Swear, and move in")
   first.click("Leave")
   expect second.texts(css("h2")) == ["Where will you go?"]
+}
+
+test "a keyboard can find out what happened in a season" {
+  tab = after_days(2)
+  tab.press_in("Start over", "shift+tab")
+  wait(1s)
+  expect tab.texts(role(:tooltip)) == ["Your first winter: The lottery ticket"]
 }
