@@ -1,5 +1,5 @@
-import test_tabs { BrowserTab, css, open_tab }
-import ./player { open_life, pick }
+import test_tabs { BrowserTab, css, open_tab, role }
+import ./player { first_ways, open_life, pick, saved_life }
 import ./rules/neighbors { Neighbor }
 
 with test_tabs
@@ -101,6 +101,22 @@ test "a life can be begun and left when the browser's storage is full" {
   tab.click("Start over")
   tab.click("Leave")
   expect tab.is_visible("Swear, and move in")
+}
+
+// A lantern's tooltip is its plan's name, which the cards list. Those indoors aren't drawn.
+test "on every kind of screen, Tab reaches each tooltip that a pointer can" {
+  steps: Text? = each(none, "[]", `[{"visit":0}]`, `[{"visit":0},{"choose":0}]`, first_ways())
+  tab = open_tab("/")
+  tab.store(:local, "life", steps.map(it => saved_life(steps: it)))
+  tab.click("Pause the street")
+
+  var tips = Set<Text>()
+  for _ in 0..40 {
+    tab.press("tab")
+    for tip in tab.texts(role(:tooltip)) { tips.add(tip) }
+  }
+
+  expect tips.size == tab.count(css("[data-tip]:not(.lantern, .is-indoors)"))
 }
 
 test "on a phone, the longest vows fit and each new screen opens at its top" {
