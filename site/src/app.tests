@@ -110,9 +110,10 @@ test "on every kind of screen, Tab reaches each tooltip that a pointer can" {
   tab.store(:local, "life", steps.map(it => saved_life(steps: it)))
   tab.click("Pause the street")
 
+  // A Tab that scrolls the page hides its tooltip, so this goes round in both directions.
   var tips = Set<Text>()
-  for _ in 0..40 {
-    tab.press("tab")
+  for press in 0..70 {
+    tab.press(if press < 35 { "tab" } else { "shift+tab" })
     for tip in tab.texts(role(:tooltip)) { tips.add(tip) }
   }
 

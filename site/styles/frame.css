@@ -24,6 +24,10 @@ html, body { background: var(--paper); color: var(--ink) }
 .seasons li:nth-child(4n):not(:last-child) { margin-right: 0.5rem }
 .seasons li[aria-current="step"] { outline: 1.5px solid var(--ink); outline-offset: 1.5px }
 .seasons li:has(.is-broken) { background: none }
+
+/* A cross would clip its own focus ring, so the ring goes round its place in the bar. */
+.seasons li:has(:focus-visible) { outline: 2.5px solid var(--ink); outline-offset: 2px }
+.bead:focus-visible { outline: none }
 .bead { border-radius: 50%; background: var(--vow, var(--faint)) }
 
 .bead.is-broken {

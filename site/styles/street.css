@@ -87,7 +87,8 @@
 
 .horn { fill: #ffd95e }
 
-.neighbor { transition: translate 1.1s ease-in-out, opacity 0.6s, visibility 0.6s }
+.neighbor { outline: none; transition: translate 1.1s ease-in-out, opacity 0.6s, visibility 0.6s }
+.neighbor:focus-visible { outline: 3px solid #ffd95e; outline-offset: 3px }
 .neighbor.is-indoors { opacity: 0; visibility: hidden }
 .is-solemn .smile { transform-box: fill-box; transform-origin: center; scale: 1 -0.6 }
 

@@ -57,6 +57,7 @@ view Bead(life: Life, day: Day, date: Str) {
     class.is-broken={@broken is not none}
     data-vow={if @broken is none { @kept } else { @broken }}
     role="img"
+    tabindex="0"
     aria-label={@caption}
     data-tip={@caption}
   ></span>

@@ -30,6 +30,7 @@ pub view Street(tableau: Tableau, is_moving: Bool, on.visit: Size) {
         class.is-indoors={not tableau.is_outdoors(neighbor)}
         style.translate="{tableau.x_of(neighbor)}px {layout.curb - 10}px"
         role="img"
+        tabindex="0"
         aria-label={neighbor.called}
         data-tip="{neighbor.called}. {neighbor.about}"
       >
