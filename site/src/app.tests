@@ -23,6 +23,15 @@ test "picking a deed that another vow has trades the two" {
   expect tab.value("Third vow's action") == "hurry"
 }
 
+test "arrowing past the other vows' actions leaves those vows as they were" {
+  set_time_limit(120s)
+  tab = open_tab("/")
+  tab.focus("First vow's action")
+  for _ in 0..3 { tab.press("down") }
+  expect tab.texts(css(".cord text"))
+    == ["I never raise my voice", "I never refuse tea", "I never tell a lie"]
+}
+
 test "the builder says when two vows can never collide" {
   tab = open_tab("/")
   tab.type("First vow's circumstance", "after dark")
