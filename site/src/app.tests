@@ -1,6 +1,7 @@
 import test_tabs { BrowserTab, css, open_tab, role }
 import ./player { first_ways, open_life, pick, saved_life }
 import ./rules/neighbors { Neighbor }
+import ./rules/vows { Deed }
 
 with test_tabs
 
@@ -30,6 +31,16 @@ test "arrowing past the other vows' actions leaves those vows as they were" {
   for _ in 0..3 { tab.press("down") }
   expect tab.texts(css(".cord text"))
     == ["I never raise my voice", "I never refuse tea", "I never tell a lie"]
+}
+
+test "only the action that a list is left on counts, whichever it passed on the way" {
+  (position, passed, picked) = (each(0..3), Deed.all[each(0..6)], Deed.all[each(0..6)])
+  list = "{["First", "Second", "Third"][position]} vow's action"
+  (direct, roundabout) = (open_tab("/"), open_tab("/"))
+  direct.type(list, picked.words)
+  roundabout.type(list, passed.words)
+  roundabout.type(list, picked.words)
+  expect roundabout.texts(css(".cord text")) == direct.texts(css(".cord text"))
 }
 
 test "the builder says when two vows can never collide" {
