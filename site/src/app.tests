@@ -24,6 +24,15 @@ test "picking a deed that another vow has trades the two" {
   expect tab.value("Third vow's action") == "hurry"
 }
 
+test "a trade stands once you've gone on to something else" {
+  tab = open_tab("/")
+  tab.type("First vow's action", "tell a lie")
+  tab.type("Third vow's circumstance", "after dark")
+  tab.type("First vow's action", "turn up late")
+  expect tab.texts(css(".cord text"))
+    == ["I never turn up late", "I never refuse tea", "I never hurry after dark"]
+}
+
 test "arrowing past the other vows' actions leaves those vows as they were" {
   set_time_limit(120s)
   tab = open_tab("/")
@@ -34,13 +43,20 @@ test "arrowing past the other vows' actions leaves those vows as they were" {
 }
 
 test "only the action that a list is left on counts, whichever it passed on the way" {
-  (position, passed, picked) = (each(0..3), Deed.all[each(0..6)], Deed.all[each(0..6)])
+  position = each(0..3)
   list = "{["First", "Second", "Third"][position]} vow's action"
-  (direct, roundabout) = (open_tab("/"), open_tab("/"))
-  direct.type(list, picked.words)
-  roundabout.type(list, passed.words)
-  roundabout.type(list, picked.words)
-  expect roundabout.texts(css(".cord text")) == direct.texts(css(".cord text"))
+  at_first = [Deed.hurry, :refuse_tea, :lie]
+  tab = open_tab("/")
+  tab.click("Pause the street")
+  for passed in Deed.all {
+    for picked in Deed.all {
+      tab.type(list, passed.words)
+      tab.type(list, picked.words)
+      var expected = at_first.map(deed => if deed == picked { at_first[position] } else { deed })
+      expected[position] = picked
+      expect tab.texts(css(".cord text")) == expected.map(deed => "I never {deed.words}")
+    }
+  }
 }
 
 test "the builder says when two vows can never collide" {

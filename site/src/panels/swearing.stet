@@ -29,12 +29,24 @@ pub view Swearing() {
 }
 
 view VowBuilder(position: Size, vow: Vow) {
+  // The action that this vow had when its list took the focus, once another has been picked.
+  var former: Deed? = none
+
+  // An arrow key picks each action that it passes, so each pick first undoes the last one's trade.
+  fn pick(deed: Deed) {
+    first = @former else vow.deed
+    @former = first
+    draft.set_deed(position, first)
+    draft.set_deed(position, deed)
+  }
+
   <div class="vow-builder vow-{position}">
     <span>"I never"</span>
     <select
       aria-label="{ordinals[position]} vow's action"
       value={vow.deed}
-      on.change={draft.set_deed(position, value)}
+      on.change={pick(value)}
+      on.blur={@former = none}
     >
       for deed in Deed.all { <option value={deed.name}>{deed.words}</option> }
     </select>
