@@ -71,3 +71,15 @@ test "riders sound their horns at a stranger, and stop once the lane counts on y
   expect open_life().count(css(".horn")) > 0
   expect after_days(3).count(css(".horn")) == 0
 }
+
+test "a vow that's broken at every chance has a knot for each break" {
+  tab = open_life()
+  tab.click("Pause the street")
+  while tab.count(css(".eulogy")) == 0 {
+    wanted = [".invitation:has(.vow-0)", `[data-breaks="0"]`, ".story > .option:first-of-type"]
+    tab.click(css(wanted.first_where(it => tab.count(css(it)) > 0) else ".onward button"))
+  }
+
+  expect tab.texts(css(".account.vow-0 small")) == ["0 plans · kept 0 · broken 10"]
+  expect hanging(tab, 0) == [0, 0, 10]
+}
