@@ -127,6 +127,10 @@ fn check_cords(tab: BrowserTab, tallies: [Tally]) {
     expect are_labeled(tab, "{lantern}.is-lit", tally.names(tally.standing()))
     dark = tally.names(tally.lost()).map(name => "{name} (disturbed)")
     expect are_labeled(tab, "{lantern}:not(.is-lit)", dark)
+
+    // Today's break shows as a snapped cord, and each earlier one as a knot.
+    marks = tab.count(css(".cord.vow-{position} .knot, .cord.vow-{position}.is-snapped"))
+    expect marks == tally.broken_in.size
   }
 
   expect tab.texts(css(".account small")) == tallies.map(tally => {

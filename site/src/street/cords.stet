@@ -1,6 +1,7 @@
 // Each vow is a cord strung over the lane. Each plan that rests on it is a lantern, which hangs
 // from that cord above its maker's house.
 import ../rules/life { Life, Plan }
+import ../story/calendar
 import ../story/hopes { hope_of }
 import ./layout
 
@@ -10,6 +11,9 @@ const sag = 16
 
 // Each break leaves a knot. These are clear of the words and the lanterns.
 const knot_places: List<Int> = [184, 776, 46, 914, 172, 788]
+
+// There's a place of its own for each knot, even if a vow is broken on every day of a life.
+expect Set.of(knot_places).size >= calendar.days_in_a_life
 
 fn top_of(position: Size) -> Int { 30 + position * 76 }
 
