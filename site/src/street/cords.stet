@@ -10,7 +10,9 @@ const right = 946
 const sag = 16
 
 // Each break leaves a knot. These are clear of the words and the lanterns.
-const knot_places: List<Int> = [184, 776, 46, 914, 172, 788]
+const knot_places: List<Int> = [
+  184, 776, 46, 914, 172, 788, 196, 764, 34, 926, 160, 800, 58, 902, 208, 752,
+]
 
 // There's a place of its own for each knot, even if a vow is broken on every day of a life.
 expect Set.of(knot_places).size >= calendar.days_in_a_life
@@ -63,7 +65,7 @@ pub view Cord(life: Life, position: Size, is_snapped: Bool) {
 }
 
 view Knots(position: Size, count: Int) {
-  for x in knot_places[..min(count, knot_places.size)] {
+  for x in knot_places[..count] {
     <g class="knot" transform={hung_at(position, x)}>
       <circle r="4.5"/>
       <path d="M 0 0 q -7 4 -6 13 M 0 0 q 6 5 8 11"/>
