@@ -170,6 +170,16 @@ test "on a phone, the longest vows fit and each new screen opens at its top" {
   expect tab.bounding_box(css(".masthead")).y == 0.0
 }
 
+test "on a phone, the widest name that can be typed fits its eulogy" {
+  set_time_limit(120s)
+  tab = open_tab("/")
+  tab.resize(360, 700)
+  tab.click("Pause the street")
+  tab.store(:local, "life", saved_life(steps: first_ways()).replace("Thu", "W".repeat(30)))
+  expect tab.texts(css("h2")) == ["For {"W".repeat(30)}"]
+  expect not tab.overflows_horizontally(css("html"))
+}
+
 test "clicking about at random breaks nothing" {
   set_time_limit(120s)
   tab = open_life()
