@@ -1,7 +1,7 @@
 /* The column in which the story is told. */
 .story { display: grid; gap: 1rem; max-width: 36rem; animation: arrive 0.45s ease-out }
 .story :is(h2, h3, p, ul) { margin: 0 }
-.story h2 { font: 600 2rem / 1.12 var(--serif); outline: none }
+.story h2 { font: 600 2rem / 1.12 var(--serif); outline: none; overflow-wrap: anywhere }
 .story > p { font: 1.13rem / 1.5 var(--serif) }
 .story .note { color: var(--faint); font: 0.875rem / 1.4 var(--font-sans) }
 .story :is(.row, .onward) button { min-height: 2.75rem; padding-inline: 1.3rem }
