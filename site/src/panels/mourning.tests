@@ -68,3 +68,9 @@ test "a slip of the hand beside the copy button doesn't erase the eulogy" {
   tab.reload()
   expect tab.texts(css("h2")) == ["For Thu"]
 }
+
+test "an autumn that you outlived by a year and a half isn't called your last" {
+  tab = after_days(16)
+  expect tab.has_text(css(".eulogy"), "You died in the spring after the flood")
+  expect not tab.has_text(css(".eulogy"), "your last autumn")
+}
