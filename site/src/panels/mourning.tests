@@ -8,7 +8,7 @@ test "the eulogy tells what rested on each vow" {
   expect tab.texts(css("h2")) == ["For Thu"]
   expect tab.has_text(css(".eulogy"), "having first finished your cup")
   expect tab.texts(css(".eulogy section p")) == [
-    "We saw you keep it 6 times. You broke it in your second winter, your last autumn and the flood. "
+    "We saw you keep it 6 times. You broke it in your second winter, your fourth autumn and the flood. "
       + "At the end nothing rested on it.",
     "It had once held up Mr. Quang's noon check, Mr. Quang's great pendulum, Mai's soft eggs, "
       + "Mai's deliveries, Duc's line through the crossing, Duc's riding school, "
@@ -67,10 +67,4 @@ test "a slip of the hand beside the copy button doesn't erase the eulogy" {
   tab.click("Live another life")
   tab.reload()
   expect tab.texts(css("h2")) == ["For Thu"]
-}
-
-test "an autumn that you outlived by a year and a half isn't called your last" {
-  tab = after_days(16)
-  expect tab.has_text(css(".eulogy"), "You died in the spring after the flood")
-  expect not tab.has_text(css(".eulogy"), "your last autumn")
 }

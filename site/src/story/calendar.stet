@@ -6,7 +6,7 @@ pub const funeral_day = days_in_a_life + 2
 
 pub type Season = autumn | winter | spring | summer
 
-const ordinals: List<Text> = ["first", "second", "third", "last"]
+const ordinals: List<Text> = ["first", "second", "third", "fourth"]
 
 pub fn season_of(day: Size) -> Season { Season.all[day % 4] }
 
