@@ -1,0 +1,70 @@
+// A scene's words have to fit the way that it's staged.
+import ../rules/neighbors { Neighbor }
+import ../rules/occasion { Scene }
+import ./library
+
+// All that a player may read of a scene, on one line.
+fn words_of(scene: Scene) -> Text {
+  parts = [scene.text] + scene.choices.flat_map(it => [it.label, it.outcome, it.price else ""])
+  parts.join(" ").replace("\n", " ")
+}
+
+// Each of a scene's cast comes to rely on what you do in it. These are the words that put them
+// where they can see it, or where you're due to turn up. Being talked about isn't enough.
+const sightlines: List<(Text, Neighbor, Text)> = [
+  ("The crossing", :duc, "with Duc somewhere beneath it"),
+  ("The bus to the sea", :hanh, "calls Dr. Hanh from her step"),
+  ("The lottery ticket", :mai, "You hold up the ticket to show her"),
+  ("The race", :bi, "she walks the last of it beside you"),
+  ("The bitter leaf", :lan, "She turns to you with the pot"),
+  ("The ninth cup", :quang, "he is reaching for the pot again"),
+  ("The doll's tea party", :bi, "Bi has offered this cup"),
+  ("The white suit", :duc, "He is holding out tea"),
+  ("The new soup", :mai, "She is watching your spoon"),
+  ("Your father's watch", :quang, "A collector in Mr. Quang's shop"),
+  ("The form", :hanh, "with her pen over the box"),
+  ("The broken pot", :lan, "she has already picked up the broom"),
+  ("The foot", :duc, "He is telling you a long story"),
+  ("The photograph", :bi, "She is on the far side of the road"),
+  ("The chess match", :quang, "Mr. Quang has just moved his bishop"),
+  ("The last crab", :mai, "turned round in time to see you"),
+  ("The mangoes", :lan, "She has set out a plate"),
+  ("The dancing class", :hanh, "has stopped you under her window"),
+  ("The recipe", :mai, "behind the curtain the whole time"),
+  ("The old flame", :quang, "Mr. Quang looks at them, and at you"),
+  ("The fever", :lan, "You are there as she ties her scarf"),
+  ("Half a haircut", :duc, "to be in the photograph for Duc's new sign"),
+  ("The carp", :hanh, "Dr. Hanh sees the wet trousers"),
+  ("The block of ice", :lan, "holds out a cup"),
+  ("The cake", :quang, "He is putting on his glasses"),
+  ("The kite", :bi, "Bi is walking backwards into the road"),
+  ("The pills in the clock", :quang, "sits down suddenly on the curb"),
+  ("The pills in the clock", :duc, "is asking what's wrong"),
+  ("Drink if it's true", :lan, "Auntie Lan pours for each witness"),
+  ("The wrong kettle", :quang, "He is lifting his cup"),
+  ("The blue pot", :lan, "Auntie Lan brings out the blue pot"),
+  ("The blue pot", :duc, "Across the lane, Duc"),
+  ("Two cups at the clinic", :hanh, "slides one across the desk"),
+  ("The jasmine", :mai, "Mai puts down her ladle"),
+  ("The closed bridge", :hanh, "sees you beside Dr. Hanh"),
+  ("The temple box", :bi, "she won't say where she was"),
+  ("The temple box", :duc, "He has frozen"),
+  ("The ferry", :hanh, "Dr. Hanh is taking you across the river"),
+  ("The long way home", :lan, "You find Auntie Lan"),
+  ("The long way home", :duc, "Duc pulls up"),
+]
+
+test "a scene's words put each of its cast where they can see what you do" {
+  var unplaced = List<(Text, Neighbor)>()
+  for scene in library.scenes {
+    for neighbor in scene.cast {
+      is_placed = sightlines.any(((title, who, words)) => {
+        title == scene.title and who == neighbor and words_of(scene).contains(words)
+      })
+
+      if not is_placed { unplaced.push((scene.title, neighbor)) }
+    }
+  }
+
+  expect unplaced == []
+}
