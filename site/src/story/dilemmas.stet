@@ -9,8 +9,9 @@ pub const all: List<Scene> = [
     cast: [:lan, :hanh],
     text: """
       The clinic's fridge has died, and you are carrying the ice that will save a month of vaccines.
-      It is running down your wrists. Auntie Lan, who hasn't noticed, holds out a cup too hot to
-      swallow. There is time for the tea, or time to walk.
+      It is running down your wrists, and Dr. Hanh is watching it from her step. Auntie Lan, who
+      hasn't noticed, holds out a cup too hot to swallow. There is time for the tea, or time to
+      walk.
       """,
     choices: [
       Choice {
@@ -37,7 +38,7 @@ pub const all: List<Scene> = [
     text: """
       The whole lane has spent a month hiding Mr. Quang's eightieth birthday from him, and you are
       carrying the cake. His door opens. He is putting on his glasses, and he always asks what's in
-      the box. Mai's kitchen is ten steps away.
+      the box. Ten steps away, Mai is holding her kitchen door open.
       """,
     choices: [
       Choice {
@@ -63,8 +64,8 @@ pub const all: List<Scene> = [
     cast: [:bi, :mai],
     text: """
       Bi is walking backwards into the road with her eyes on a kite. A brick truck is reversing to
-      meet her. Mai has her back turned, and nobody else has seen. You are six paces away, and there
-      is time for three.
+      meet her. Mai, beside you, is looking at the kite too, and nobody else has seen the truck. You
+      are six paces away, and there is time for three.
       """,
     choices: [
       Choice {
@@ -117,8 +118,9 @@ pub const all: List<Scene> = [
     cast: [:duc, :quang],
     text: """
       You are to speak for Duc at his license hearing, and by the clock in the window you have half
-      an hour. Mr. Quang comes out, stricken. That clock has stopped. You have six minutes, and the
-      ward office is a twelve-minute walk.
+      an hour. Mr. Quang comes out, stricken. That clock has stopped. You have six minutes, and it
+      is a twelve-minute walk up the hill to the ward office. Duc is on its steps, and they can both
+      see every yard of the way.
       """,
     choices: [
       Choice {
@@ -145,7 +147,8 @@ pub const all: List<Scene> = [
     text: """
       The landlord wants Duc out, and says he has been sleeping in the garage. He has. By old custom
       Auntie Lan pours for each witness, who either says “It isn't so” and drinks, or leaves the cup
-      and says nothing. Five cups are empty. Yours is the sixth.
+      and says nothing. Duc is standing by with his cap in his hands. Five cups are empty. Yours is
+      the sixth.
       """,
     choices: [
       Choice {
@@ -251,9 +254,10 @@ pub const all: List<Scene> = [
     title: "The inspector",
     cast: [:mai],
     text: """
-      The sidewalk inspector stops you at the corner, and asks if anyone down there has tables out.
-      Mai has nine. One more fine will close her. She could have them indoors in forty seconds if
-      she knew, and he is going to look unless he has a reason not to.
+      The sidewalk inspector stops you at the corner, and asks if anyone round it has tables out.
+      Mai has nine, and one more fine will close her. She is just behind him with her shopping, not
+      daring to move. Her customers could have the tables indoors in forty seconds if they knew, and
+      he is going to look unless he has a reason not to.
       """,
     choices: [
       Choice {
@@ -279,8 +283,8 @@ pub const all: List<Scene> = [
     cast: [:mai, :duc],
     text: """
       For a year somebody has been leaving jasmine on Mai's shutter. It is Duc, who told you in
-      confidence and then had to lie down. Now Mai puts down her ladle. “It's Duc, isn't it? If you
-      say nothing, I'll know that it is.”
+      confidence and then had to lie down. He is at the corner table, behind a menu. Now Mai puts
+      down her ladle. “It's Duc, isn't it? If you say nothing, I'll know that it is.”
       """,
     choices: [
       Choice {
@@ -305,9 +309,10 @@ pub const all: List<Scene> = [
     title: "The closed bridge",
     cast: [:hanh, :quang],
     text: """
-      You promised to be at the pagoda when Mr. Quang lights the incense for his wife. The footbridge
-      is closed to all but medical staff, and the long way round takes an hour. The guard sees you
-      beside Dr. Hanh. “Are you a doctor too?”
+      You promised to be at the pagoda when Mr. Quang lights the incense for his wife. He is looking
+      out for you from its gate, just over the footbridge. But the bridge is closed to all but
+      medical staff, and the long way round takes an hour. The guard sees you beside Dr. Hanh. “Are
+      you a doctor too?”
       """,
     choices: [
       Choice {

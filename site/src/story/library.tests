@@ -13,8 +13,3 @@ test "each deed has four temptations, with a price for holding out" {
     }
   }
 }
-
-test "Duc, who comes to rely on what he sees in “The jasmine”, is there to see it" {
-  scene = scenes.first_where(it => it.title == "The jasmine") else panic("there's no such scene")
-  expect scene.cast.has(:duc) and scene.text.replace("\n", " ").contains("Duc is at")
-}

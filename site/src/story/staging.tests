@@ -31,22 +31,32 @@ const sightlines: List<(Text, Neighbor, Text)> = [
   ("The mangoes", :lan, "She has set out a plate"),
   ("The dancing class", :hanh, "has stopped you under her window"),
   ("The recipe", :mai, "behind the curtain the whole time"),
+  ("The kitten", :bi, "Bi is listening from behind it"),
   ("The old flame", :quang, "Mr. Quang looks at them, and at you"),
   ("The fever", :lan, "You are there as she ties her scarf"),
   ("Half a haircut", :duc, "to be in the photograph for Duc's new sign"),
   ("The carp", :hanh, "Dr. Hanh sees the wet trousers"),
   ("The block of ice", :lan, "holds out a cup"),
+  ("The block of ice", :hanh, "Dr. Hanh is watching it from her step"),
   ("The cake", :quang, "He is putting on his glasses"),
+  ("The cake", :mai, "Mai is holding her kitchen door open"),
   ("The kite", :bi, "Bi is walking backwards into the road"),
+  ("The kite", :mai, "Mai, beside you"),
   ("The pills in the clock", :quang, "sits down suddenly on the curb"),
   ("The pills in the clock", :duc, "is asking what's wrong"),
+  ("The stopped clock", :duc, "Duc is on its steps"),
+  ("The stopped clock", :quang, "they can both see every yard"),
   ("Drink if it's true", :lan, "Auntie Lan pours for each witness"),
+  ("Drink if it's true", :duc, "Duc is standing by"),
   ("The wrong kettle", :quang, "He is lifting his cup"),
   ("The blue pot", :lan, "Auntie Lan brings out the blue pot"),
   ("The blue pot", :duc, "Across the lane, Duc"),
   ("Two cups at the clinic", :hanh, "slides one across the desk"),
+  ("The inspector", :mai, "She is just behind him"),
   ("The jasmine", :mai, "Mai puts down her ladle"),
+  ("The jasmine", :duc, "He is at the corner table"),
   ("The closed bridge", :hanh, "sees you beside Dr. Hanh"),
+  ("The closed bridge", :quang, "He is looking out for you"),
   ("The temple box", :bi, "she won't say where she was"),
   ("The temple box", :duc, "He has frozen"),
   ("The ferry", :hanh, "Dr. Hanh is taking you across the river"),

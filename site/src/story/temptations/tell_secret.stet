@@ -88,7 +88,8 @@ pub const scenes: List<Scene> = [
     text: """
       Bi is keeping a kitten in the school's drum, and you are the only one she has told. The
       caretaker has found fish heads in the yard, and has seen you carrying fish. Unless you can
-      explain, he says, you are barred from the only bench with a back.
+      explain, he says, you are barred from the only bench with a back. Bi is listening from behind
+      it.
       """,
     choices: [
       Choice {
