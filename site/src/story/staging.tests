@@ -78,3 +78,7 @@ test "a scene's words put each of its cast where they can see what you do" {
 
   expect unplaced == []
 }
+
+test "the carp, which can be staged at night, doesn't make Dr. Hanh miss her lunch" {
+  expect not library.scenes.any(it => it.title == "The carp" and words_of(it).contains("lunch"))
+}
