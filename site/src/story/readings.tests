@@ -1,6 +1,7 @@
 // What each choice reads as, to someone who sees its scene and its words but not its mark. A choice
 // has room for one deed, so words that read as two have to be rewritten. To add or reword a choice,
 // read it against all six deeds, and then list it here.
+import ../rules/occasion { Scene }
 import ../rules/vows { Deed, Vow }
 import ./flood
 import ./library
@@ -129,14 +130,17 @@ pub fn reading_of(title: Str, label: Str) -> Deed? {
   Deed.all.first_where(deed => wordings_of(deed).any(it => it.0 == title and it.1 == label))
 }
 
-test "every choice is marked with the deed that its words describe" {
-  floods = [
+// Between them, these have the flood's way out for each deed.
+pub fn flood_scenes() -> List<Scene> {
+  [
     flood.scene([Vow { deed: :hurry }, Vow { deed: :refuse_tea }, Vow { deed: :lie }]),
     flood.scene([Vow { deed: :shout }, Vow { deed: :tell_secret }, Vow { deed: :be_late }]),
   ]
+}
 
+test "every choice is marked with the deed that its words describe" {
   deed: Deed? = each(none, :hurry, :refuse_tea, :lie, :shout, :tell_secret, :be_late)
-  marked = (library.scenes + floods).flat_map(scene => {
+  marked = (library.scenes + flood_scenes()).flat_map(scene => {
     scene.choices.filter(choice => choice.deed == deed).map(choice => (scene.title, choice.label))
   })
 

@@ -1,7 +1,11 @@
-// A scene's words have to fit the way that it's staged.
+// The story's words have to fit however they're staged.
+import ../rules/life { Depth, Plan }
 import ../rules/neighbors { Neighbor }
 import ../rules/occasion { Scene }
+import ../rules/vows { Deed, Vow }
+import ./hopes { hope_of }
 import ./library
+import ./readings { flood_scenes }
 
 // All that a player may read of a scene, on one line.
 fn words_of(scene: Scene) -> Text {
@@ -81,4 +85,45 @@ test "a scene's words put each of its cast where they can see what you do" {
 
 test "the carp, which can be staged at night, doesn't make Dr. Hanh miss her lunch" {
   expect not library.scenes.any(it => it.title == "The carp" and words_of(it).contains("lunch"))
+}
+
+const times_and_weathers = """
+  dawn breakfast morning noon lunch lunches afternoon dusk evening dinner supper night tonight
+  midnight sun sunny rain raining market autumn winter spring summer
+  """
+
+// These tell of some other time than the scene's own, or of how long a plan's upset lasted.
+const other_times: List<Text> = [
+  "one summer, forty years ago",
+  "Mention the summer",
+  "ran behind until midnight",
+  "sat up all night",
+]
+
+const letters = ascii_set_where(c => c is 'a'..='z')
+
+fn times_named_in(prose: Str) -> List<Text> {
+  var rest = Text(prose)
+  for phrase in other_times { rest = rest.replace(phrase, "") }
+  spaced = rest.lower_ascii().bytes.map(c => if letters.has(c) { c } else { u8(' ') }).utf8_lossy()
+  banned = times_and_weathers.words().list()
+  spaced.words().list().filter(word => banned.has(word)).map(word => Text(word))
+}
+
+test "no scene names an hour, a weather or a season, since it can be staged in any" {
+  expect (library.scenes + flood_scenes()).flat_map(
+    scene => times_named_in(words_of(scene)).map(word => "{scene.title}: {word}")
+  ) == []
+}
+
+test "nor does any plan, since its vow can be sworn for any" {
+  hopes = Deed.all.flat_map(deed => {
+    Neighbor.all.flat_map(neighbor => {
+      Depth.all.map(depth => hope_of(Plan { neighbor, vow: Vow { deed }, depth, made: 0 }))
+    })
+  })
+
+  expect hopes.flat_map(hope => {
+    times_named_in("{hope.name} {hope.making} {hope.upset}").map(word => "{hope.name}: {word}")
+  }) == []
 }
