@@ -12,7 +12,7 @@ test "the list tells when each plan's maker saw the vow kept, and when it was di
   tab = after_days(8)
   tab.click(css(".account.vow-0"))
   expect tab.texts(css(".accounts li:not(.broken) strong"))
-    == ["Mr. Quang's noon check", "Duc's line through the crossing", "Bi's moving shade"]
+    == ["Mr. Quang's time check", "Duc's line through the crossing", "Bi's moving shade"]
   expect tab.texts(css(".accounts li small"))[..2] == [
     "Saw it kept in your second summer (The stopped clock).",
     "Saw it kept in your first winter (The lottery ticket). Disturbed in your second winter (The cake).",

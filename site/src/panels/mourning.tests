@@ -10,9 +10,9 @@ test "the eulogy tells what rested on each vow" {
   expect tab.texts(css(".eulogy section p")) == [
     "We saw you keep it 6 times. You broke it in your second winter, your fourth autumn and the flood. "
       + "At the end nothing rested on it.",
-    "It had once held up Mr. Quang's noon check, Mr. Quang's great pendulum, Mai's soft eggs, "
+    "It had once held up Mr. Quang's time check, Mr. Quang's great pendulum, Mai's soft eggs, "
       + "Mai's deliveries, Duc's line through the crossing, Duc's riding school, "
-      + "Dr. Hanh's walking cure, Dr. Hanh's lunch hour, Bi's moving shade and Bi's walk to school. "
+      + "Dr. Hanh's walking cure, Dr. Hanh's hour off, Bi's moving shade and Bi's walk to school. "
       + "Mr. Quang put a sheet over his masterpiece.",
     "We saw you keep it 6 times. You never broke it. At the end it was holding up "
       + "Auntie Lan's first cup, Auntie Lan's own blend, Mr. Quang's second cup, "

@@ -5,10 +5,10 @@ import ../rules/vows { Circumstance, Deed, Vow }
 // The habit and the stake that make sense for each neighbor to build on each vow.
 table built_on(deed: Deed, neighbor: Neighbor) -> (Str, Str) {
   :hurry       | :lan   => ("kettle", "walks to the pagoda")
-  :hurry       | :quang => ("noon check", "great pendulum")
+  :hurry       | :quang => ("time check", "great pendulum")
   :hurry       | :mai   => ("soft eggs", "deliveries")
   :hurry       | :duc   => ("line through the crossing", "riding school")
-  :hurry       | :hanh  => ("walking cure", "lunch hour")
+  :hurry       | :hanh  => ("walking cure", "hour off")
   :hurry       | :bi    => ("moving shade", "walk to school")
   :refuse_tea  | :lan   => ("first cup", "own blend")
   :refuse_tea  | :quang => ("second cup", "open door")
@@ -25,8 +25,8 @@ table built_on(deed: Deed, neighbor: Neighbor) -> (Str, Str) {
   :shout       | :lan   => ("songbird", "peace table")
   :shout       | :quang => ("hearing aid", "lip-reading")
   :shout       | :mai   => ("nap", "quiet kitchen")
-  :shout       | :duc   => ("confessions", "night class")
-  :shout       | :hanh  => ("sleeping babies", "night watch")
+  :shout       | :duc   => ("confessions", "school books")
+  :shout       | :hanh  => ("sleeping babies", "vigils")
   :shout       | :bi    => ("report card", "safe place")
   :tell_secret | :lan   => ("overflow", "unsent letters")
   :tell_secret | :quang => ("battery watch", "will")
@@ -36,7 +36,7 @@ table built_on(deed: Deed, neighbor: Neighbor) -> (Str, Str) {
   :tell_secret | :bi    => ("hiding place", "secret society")
   :be_late     | :lan   => ("alarm clock", "day off")
   :be_late     | :quang => ("chessboard", "eye drops")
-  :be_late     | :mai   => ("ready bowl", "evening course")
+  :be_late     | :mai   => ("ready bowl", "bookkeeping course")
   :be_late     | :duc   => ("ladder", "airport run")
   :be_late     | :hanh  => ("first appointment", "insulin round")
   :be_late     | :bi    => ("countdown", "seat at the concert")

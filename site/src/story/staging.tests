@@ -83,10 +83,6 @@ test "a scene's words put each of its cast where they can see what you do" {
   expect unplaced == []
 }
 
-test "the carp, which can be staged at night, doesn't make Dr. Hanh miss her lunch" {
-  expect not library.scenes.any(it => it.title == "The carp" and words_of(it).contains("lunch"))
-}
-
 const times_and_weathers = """
   dawn breakfast morning noon lunch lunches afternoon dusk evening dinner supper night tonight
   midnight sun sunny rain raining market autumn winter spring summer

@@ -8,7 +8,7 @@ pub fn hopes_of(neighbor: Neighbor) -> Hopes {
       habit: Hope {
         name: "Auntie Lan's alarm clock",
         making: "Auntie Lan sells her alarm clock, and gets up when you knock.",
-        upset: "Auntie Lan slept through the breakfast trade.",
+        upset: "Auntie Lan slept through her best trade.",
       },
       stake: Hope {
         name: "Auntie Lan's day off",
@@ -39,8 +39,8 @@ pub fn hopes_of(neighbor: Neighbor) -> Hopes {
         upset: "Mai watched a bowl of her best go cold.",
       },
       stake: Hope {
-        name: "Mai's evening course",
-        making: "Mai signs up for bookkeeping, since you'll be there to take over the ladle.",
+        name: "Mai's bookkeeping course",
+        making: "Mai signs up for a course, since you'll be there to take over the ladle.",
         upset: "Mai missed her examination, with her coat on.",
       },
       tribute: "I have a certificate. It has my name on it, but it's your Tuesdays.",

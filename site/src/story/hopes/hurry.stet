@@ -21,7 +21,7 @@ pub fn hopes_of(neighbor: Neighbor) -> Hopes {
     }
     :quang => Hopes {
       habit: Hope {
-        name: "Mr. Quang's noon check",
+        name: "Mr. Quang's time check",
         making: "Mr. Quang checks his clocks against your walk from the pump to the pole.",
         upset: "Every clock in Mr. Quang's shop was set nine minutes fast.",
       },
@@ -41,7 +41,7 @@ pub fn hopes_of(neighbor: Neighbor) -> Hopes {
       stake: Hope {
         name: "Mai's deliveries",
         making: "Mai starts a delivery service, since you can carry six full bowls and not spill.",
-        upset: "Mai refunded a whole street's lunches.",
+        upset: "Mai refunded a whole street's orders.",
       },
       tribute: "Three thousand bowls, and I never once had to wipe a rim.",
     }
@@ -65,8 +65,8 @@ pub fn hopes_of(neighbor: Neighbor) -> Hopes {
         upset: "Three of Dr. Hanh's heart patients tried to keep up.",
       },
       stake: Hope {
-        name: "Dr. Hanh's lunch hour",
-        making: "Dr. Hanh starts taking a lunch hour, and spends it walking beside you.",
+        name: "Dr. Hanh's hour off",
+        making: "Dr. Hanh starts taking an hour off, and spends it walking beside you.",
         upset: "Dr. Hanh went back to eating over the sink.",
       },
       tribute: """

@@ -52,7 +52,7 @@ pub fn hopes_of(neighbor: Neighbor) -> Hopes {
         upset: "Duc hid a cracked mirror, as he used to.",
       },
       stake: Hope {
-        name: "Duc's night class",
+        name: "Duc's school books",
         making: "Duc goes back to his school books, with you to tell him when he's wrong.",
         upset: "Duc put his school books under the short leg of the bench.",
       },
@@ -67,7 +67,7 @@ pub fn hopes_of(neighbor: Neighbor) -> Hopes {
         upset: "Six babies woke at once in Dr. Hanh's doorway.",
       },
       stake: Hope {
-        name: "Dr. Hanh's night watch",
+        name: "Dr. Hanh's vigils",
         making: "Dr. Hanh puts you on the list of those who sit with the dying.",
         upset: "Dr. Hanh took you off the list, and did the nights herself.",
       },

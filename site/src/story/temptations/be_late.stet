@@ -96,8 +96,8 @@ pub const scenes: List<Scene> = [
         label: "Land the carp",
         deed: :be_late,
         outcome: """
-          It is as long as a child. You are photographed with it and put it back. Dr. Hanh has
-          missed her lunch, and the rest of her day falls over like dominoes.
+          It is as long as a child. You are photographed with it and put it back. Dr. Hanh has held
+          your place, and the rest of her list falls over like dominoes.
           """,
       },
       Choice {

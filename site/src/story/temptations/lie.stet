@@ -96,8 +96,8 @@ pub const scenes: List<Scene> = [
         label: "Say it was the cat",
         deed: :lie,
         outcome: """
-          The cat is sent away for the afternoon. Later Auntie Lan picks a chip of blue glaze off
-          your cuff, and hands it to you without a word.
+          The cat is sent away in disgrace. Later Auntie Lan picks a chip of blue glaze off your
+          cuff, and hands it to you without a word.
           """,
       },
       Choice {

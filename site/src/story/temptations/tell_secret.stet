@@ -7,8 +7,8 @@ pub const scenes: List<Scene> = [
     cast: [:lan],
     text: """
       Auntie Lan saw the postman talking to you for an hour, and crying. She has set out a plate of
-      the first mangoes of the year, and has mentioned that the stool in the shade could be yours
-      for life. “I only ask because I worry,” she says.
+      her very best mangoes, and has mentioned that the stool in the shade could be yours for life.
+      “I only ask because I worry,” she says.
       """,
     choices: [
       Choice {
@@ -23,8 +23,8 @@ pub const scenes: List<Scene> = [
         label: "Tell her about the postman",
         deed: :tell_secret,
         outcome: """
-          The mangoes are perfect. By evening the postman is getting sympathetic looks from people
-          in other districts.
+          The mangoes are perfect. Within the hour the postman is getting sympathetic looks from
+          people in other districts.
           """,
       },
     ],
@@ -76,8 +76,8 @@ pub const scenes: List<Scene> = [
         label: "Tell him about the burnt ginger",
         deed: :tell_secret,
         outcome: """
-          It is on sale at the airport by spring. They don't get it quite right, but Mai goes all
-          the way out there to taste it, and knows.
+          It is soon on sale at the airport. They don't get it quite right, but Mai goes all the way
+          out there to taste it, and knows.
           """,
       },
     ],
