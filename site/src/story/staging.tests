@@ -123,3 +123,7 @@ test "nor does any plan, since its vow can be sworn for any" {
     times_named_in("{hope.name} {hope.making} {hope.upset}").map(word => "{hope.name}: {word}")
   }) == []
 }
+
+test "running for the crowbar doesn't leave Mr. Quang holding out a cup" {
+  expect not words_of(flood_scenes()[0]).contains("He is passing a cup")
+}
