@@ -127,3 +127,28 @@ test "nor does any plan, since its vow can be sworn for any" {
 test "running for the crowbar doesn't leave Mr. Quang holding out a cup" {
   expect not words_of(flood_scenes()[0]).contains("He is passing a cup")
 }
+
+// Leaving a cup untouched is refusing it. In each scene with tea to refuse, these are the words by
+// which the other ways don't.
+const cups: List<(Text, Text)> = [
+  ("The bitter leaf", "You drink all of it"),
+  ("The ninth cup", "Take the ninth cup"),
+  ("The doll's tea party", "Drink it, little finger out"),
+  ("The white suit", "Take it from him"),
+  ("The block of ice", "Drink it, then run"),
+  ("Drink if it's true", "Say it isn't so, and drink"),
+  ("The wrong kettle", "He makes a fresh pot, and you drink it"),
+  ("The blue pot", "Drink, and name him"),
+  ("Two cups at the clinic", "It takes three pots"),
+]
+
+test "a way that isn't marked as refusing tea drinks it, or is never offered any" {
+  with_tea = (library.scenes + flood_scenes()).filter(
+    scene => scene.choices.any(choice => choice.deed == :refuse_tea)
+  )
+  untouched = with_tea.filter(scene => {
+    not cups.any(((title, words)) => title == scene.title and words_of(scene).contains(words))
+  })
+
+  expect untouched.map(scene => scene.title) == []
+}
