@@ -37,8 +37,8 @@ fn way_by(deed: Deed) -> Way {
     }
     :refuse_tea => Way {
       hint: """
-        He is passing a cup through the hatch, and he could never stay in a house where his tea had
-        been refused.
+        If you knocked at the hatch he would pass you a cup, and he could never stay in a house
+        where his tea had been refused.
         """,
       choice: Choice {
         label: "Refuse his tea",

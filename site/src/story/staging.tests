@@ -124,10 +124,6 @@ test "nor does any plan, since its vow can be sworn for any" {
   }) == []
 }
 
-test "running for the crowbar doesn't leave Mr. Quang holding out a cup" {
-  expect not words_of(flood_scenes()[0]).contains("He is passing a cup")
-}
-
 // Leaving a cup untouched is refusing it. In each scene with tea to refuse, these are the words by
 // which the other ways don't.
 const cups: List<(Text, Text)> = [
@@ -140,6 +136,7 @@ const cups: List<(Text, Text)> = [
   ("The wrong kettle", "He makes a fresh pot, and you drink it"),
   ("The blue pot", "Drink, and name him"),
   ("Two cups at the clinic", "It takes three pots"),
+  ("The flood", "If you knocked at the hatch he would pass you a cup"),
 ]
 
 test "a way that isn't marked as refusing tea drinks it, or is never offered any" {
