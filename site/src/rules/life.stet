@@ -130,6 +130,11 @@ pub fn Life.resting_on(self, vow: Vow) -> List<Plan> {
 
 // The plans that a choice would disturb, if you made it now.
 pub fn Life.at_risk(self, occasion: Occasion, choice: Choice) -> List<Plan> {
+  // A warning neither invents a plan nor counts one twice.
+  claim every plan in result { @plans.has(plan) }
+  claim result.size
+    == @plans.count(plan => plan.disturbed is none and occasion.breaks(choice, plan.vow))
+
   @plans.filter(plan => plan.stands() and occasion.breaks(choice, plan.vow))
 }
 

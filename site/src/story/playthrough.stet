@@ -51,6 +51,16 @@ pub fn Playthrough.advance(edit self, step: Step) {
     identical(@life, old @life)
   }
 
+  // Nobody is stuck on a day's news, and the news of the sixteenth leads to the eulogy.
+  claim if (old @stage, step) is (:reflecting(_), :go_on) {
+    @stage is not :reflecting(_) and (@stage == :mourned) == (@life.days.size == 16)
+  }
+
+  // Nobody gets out of a scene without making one of its choices.
+  claim if old @stage is :deciding(_) and @life.days.size == old @life.days.size {
+    @stage == old @stage
+  }
+
   match (copy @stage, step) {
     (:wandering(offers), :visit(index)) => @stage = :deciding(offers.get(index) else return)
     (:deciding(occasion), :choose(index)) => {
