@@ -196,11 +196,47 @@ fn check_passage(tab: BrowserTab, position: Int, tally: Tally) {
     == stakes.map(plan => tribute_for(as_plan(tally.vow, plan)).replace("\n", " "))
 }
 
+// A cross for the vow that was broken, or else a dot for the first that was kept.
+fn check_bead(tab: BrowserTab, day: Int, way: Deed?, sight: Sight, tallies: [Tally]) {
+  broken = tallies.find_where(tally => tally.is_broken_by(way, sight))
+  kept = tallies.find_where(tally => tally.is_kept_by(way, sight))
+  shape = if broken is none { ":not(.is-broken)" } else { ".is-broken" }
+  expect tab.attribute(css(".seasons li:nth-child({day + 1}) .bead{shape}"), "data-vow")
+    == (if broken is none { kept } else { broken }).map(position => "{position}")
+}
+
+// What a choice says that it costs, if it also says that it keeps a vow.
+fn price_of_keeping(tab: BrowserTab, choice: Str) -> Text? {
+  notes = tab.texts(css("{choice} small"))
+  if not notes.any(note => note.starts_with("Keeps ")) { return none }
+  cost = try notes.first_where(note => note.starts_with("Costs you "))
+  cost["Costs you ".size..cost.size - 1]
+}
+
+table word_for_going(deed: Deed) -> Str {
+  :hurry       => "took your time"
+  :refuse_tea  => "finished your cup"
+  :lie         => "exactly how you felt"
+  :shout       => "so quietly"
+  :tell_secret => "took a great deal with you"
+  :be_late     => "said you would"
+}
+
+// You go in the manner of the vow that held up most, and the lane lists what your vows cost you.
+fn check_opening_and_prices(tab: BrowserTab, tallies: [Tally], prices: [Text]) {
+  opening = only_text(tab, ".eulogy > p")
+  strongest =
+    tallies.filter(it => tallies.all(other => other.standing().size <= it.standing().size))
+  expect strongest.any(tally => opening.contains(word_for_going(tally.vow.deed)))
+  expect tab.texts(css(".eulogy footer p"))[0]
+    == "We know what it cost you, because we were watching: {listed(prices)}."
+}
+
 fn live_and_check(vows: List<Vow>, seed: Int) {
   tab = open_life(vows: json.encode(vows), seed: seed)
   tab.click("Pause the street")
-  var tallies = vows.map(vow => Tally { vow }), rng = random.new(seed)
-  for _ in 0..16 {
+  var tallies = vows.map(vow => Tally { vow }), rng = random.new(seed), prices = List<Text>()
+  for day in 0..16 {
     doors = tab.count(css(".invitation"))
     if doors > 0 { enter(tab, rng.below(doors), tallies) }
 
@@ -217,13 +253,17 @@ fn live_and_check(vows: List<Vow>, seed: Int) {
       rng.below(sight.ways.size)
     }
 
-    tab.click(css(".choice:nth-of-type({chosen + 1})"))
+    choice = ".choice:nth-of-type({chosen + 1})"
+    if price_of_keeping(tab, choice) is some(price) { prices.push(price) }
+    tab.click(css(choice))
+    check_bead(tab, day, sight.ways[chosen], sight, tallies)
     check_news(tab, sight.ways[chosen], sight, tallies)
     for edit tally in tallies { tally.note(sight.ways[chosen], sight) }
     check_cords(tab, tallies)
     tab.click(css(".onward button"))
   }
 
+  check_opening_and_prices(tab, tallies, prices)
   for position, tally in tallies {
     check_passage(tab, position, tally)
     check_account(tab, position, tally)
