@@ -13,6 +13,20 @@ been tried in Chromium.
     stet prove          # proves the claims
     stet release        # writes the site to site/dist
 
+## Open questions for the owner
+
+- **Should a saved life survive an edit to the scenes?** It's saved as steps and replayed, so adding,
+  reordering or recasting a scene rewrites the past of every saved life, eulogy included. Rewording
+  is safe. The tests' fixed life fails on such an edit, but nothing protects players from it. Saving
+  each day's scene and choice would, at the cost of a new saved layout.
+- **Should a plan change with its vow's circumstance?** There's one story for each neighbor and
+  action, so Bi's walk to school can rest on "I never hurry after dark". It needs new prose.
+- **Should a vow for the morning and one for the night be allowed?** They are, with a hint that it's
+  a loophole, and the flood then has a way that breaks nothing. The builder could refuse them.
+- **Should the scooters wait to see you never hurry?** They flow around you whatever you swore, and
+  bend earlier as plans of any kind pile up. Rule 1 is applied to the six neighbors alone.
+- **Should vows that aren't sworn yet outlast a reload?** They don't, and nor does the name.
+
 ## How to play
 
 Build three vows from six actions and six circumstances. A life is sixteen seasons. In most of them
@@ -20,7 +34,8 @@ you choose whose door to go to, and then what to do there.
 
 Each vow is a cord over the lane, and each plan that rests on it is a lantern above its maker's
 house. Every choice says beforehand which plans it would disturb. The cards under the picture list
-the plans, and when each neighbor saw the vow kept. Your life is saved in the browser as you go.
+the plans, and when each neighbor saw the vow kept. Your life is saved in the browser as you go,
+and the page asks before it forgets one.
 
 ## The rules
 
@@ -41,7 +56,7 @@ The first three are the brief's.
 ## What's proved
 
 These hold for any vows and any run of days. The claims are in site/src/rules, and in
-story/playthrough.stet and story/eulogy.stet.
+story/playthrough.stet, story/eulogy.stet and app.stet.
 
 - **Rule 1.** Every plan rests on a vow that you swore. It dates from a day on which its maker was
   present, the vow's circumstance held, and you passed up a way to break it.
@@ -53,8 +68,10 @@ story/playthrough.stet and story/eulogy.stet.
   stake just when they've seen that twice. Nobody holds the same plan twice at once.
 - **Rule 5.** Outside its circumstance, no choice keeps a vow or breaks it.
 - **The steps.** A door leads to the scene that it offered. The day that's lived is that scene with
-  the choice that you made, and no other step touches a plan. The eulogy comes only after the
-  sixteenth day.
+  the choice that you made, and no other step touches a plan or leaves the scene. Going on from a
+  day's news leads to the eulogy just when that day was the sixteenth.
+- **Leaving.** `start_over` is called only after a yes in a dialog. That the yes was about the same
+  life, and that nothing else overwrites one, is only tested.
 - **The eulogy.** Each vow has a passage, which names every plan that ever rested on it. One list
   has just those that stand at the end, and another has just those that fell and weren't made again.
   A neighbor gives a tribute just if their stake still stands.
@@ -73,20 +90,23 @@ builder's changes are checked as they're made.
 - **What the page shows.** lives.tests plays twelve whole lives, which between them have each action
   in each circumstance. It holds them to a plain tally in bystander.tests, which goes by the page and
   the two lists below, and uses none of the game's rules. That covers the doors, the conflict
-  banner, the warnings, the witnesses' names and faces, the news, the lanterns, the cards, and the
-  eulogy's counts, dates, lists and tributes. The eulogy's opening and its list of prices, the knots
-  and the bar of seasons are checked on fixed lives alone.
+  banner, the warnings, the witnesses' names and faces, the news, the lanterns, the knots, the
+  cards, the bar of seasons, and the eulogy's opening, counts, dates, lists, tributes and prices.
 - **That a choice's mark fits its words.** story/readings.tests lists what all 84 choices read as,
   so a test fails if one is added, reworded or marked differently. It's one reader's judgment.
+- **That the prose fits its staging.** story/staging.tests quotes the words that put each of a
+  scene's cast in sight, and those that say what becomes of each cup of tea. That too is a reader's
+  judgment. It also refuses a list of words for hours, weathers and seasons, in scenes and in plans.
 - **That each plan has the right name,** against a list of all 72 in story/hopes.tests.
 - **That each circumstance holds when its words say.**
 - **Rule 7,** on one life for each of the 4,320 sets of vows, and on random lives.
 - Saving, replaying and reloading, a tab that has fallen behind another, double clicks, reduced
-  motion and a phone's width.
+  motion, a phone's width, and that a keyboard reaches the tooltips.
 - That no scooter touches the walker, in ten minutes of traffic.
 
-Nothing checks the rest of the prose: that a scene's text and outcomes fit its choices, its hour and
-its witnesses, or that a plan's story fits its name.
+Nothing checks the rest of the prose: that an outcome fits its choice, that a scene suits its hour in
+ways that it doesn't name, or that a plan's story fits its name. Onlookers who aren't in a scene's
+cast are listed and drawn, but its words never mention them.
 
 ## The code
 
@@ -98,9 +118,12 @@ its witnesses, or that a plan's story fits its name.
 | panels/ | The screens beside it |
 | game.stet, draft.stet | The saved life, and the vows that are being built |
 
-A saved life is just its vows, a seed and the steps taken, and is replayed through the rules. So
-adding or reordering scenes changes the story of a life that's already under way. If another tab has
-changed the life without this one hearing of it, the next click here only catches up.
+A saved life is just its vows, a seed and the steps taken, and is replayed through the rules. If
+another tab has changed the life without this one hearing of it, the next click here only catches
+up. A yes to leaving does nothing if the life has changed since the question was asked.
+
+In the builder, picking another vow's action trades the two. Only the action that a list is left on
+counts, so arrowing through it leaves the other vows alone.
 
 The page uses Stet's look, icons, dialog, tabs, toasts and tooltips. It leaves out combobox, since a
 choice of six fits a plain select, and extra/data_table, since a vow's plans are a short list of
