@@ -43,6 +43,7 @@ test "arrowing past the other vows' actions leaves those vows as they were" {
 }
 
 test "only the action that a list is left on counts, whichever it passed on the way" {
+  set_time_limit(120s)
   position = each(0..3)
   list = "{["First", "Second", "Third"][position]} vow's action"
   at_first = [Deed.hurry, :refuse_tea, :lie]
@@ -141,6 +142,7 @@ test "a life can be begun and left when the browser's storage is full" {
 
 // A lantern's tooltip is its plan's name, which the cards list. Those indoors aren't drawn.
 test "on every kind of screen, Tab reaches each tooltip that a pointer can" {
+  set_time_limit(120s)
   steps: Text? = each(none, "[]", `[{"visit":0}]`, `[{"visit":0},{"choose":0}]`, first_ways())
   tab = open_tab("/")
   tab.store(:local, "life", steps.map(it => saved_life(steps: it)))

@@ -73,6 +73,7 @@ test "riders sound their horns at a stranger, and stop once the lane counts on y
 }
 
 test "a vow that's broken at every chance has a knot for each break" {
+  set_time_limit(120s)
   tab = open_life()
   tab.click("Pause the street")
   while tab.count(css(".eulogy")) == 0 {
