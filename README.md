@@ -13,20 +13,6 @@ been tried in Chromium.
     stet prove          # proves the claims
     stet release        # writes the site to site/dist
 
-## Open questions for the owner
-
-- **Should a saved life survive an edit to the scenes?** It's saved as steps and replayed, so adding,
-  reordering or recasting a scene rewrites the past of every saved life, eulogy included. Rewording
-  is safe. The tests' fixed life fails on such an edit, but nothing protects players from it. Saving
-  each day's scene and choice would, at the cost of a new saved layout.
-- **Should a plan change with its vow's circumstance?** There's one story for each neighbor and
-  action, so Bi's walk to school can rest on "I never hurry after dark". It needs new prose.
-- **Should a vow for the morning and one for the night be allowed?** They are, with a hint that it's
-  a loophole, and the flood then has a way that breaks nothing. The builder could refuse them.
-- **Should the scooters wait to see you never hurry?** They flow around you whatever you swore, and
-  bend earlier as plans of any kind pile up. Rule 1 is applied to the six neighbors alone.
-- **Should vows that aren't sworn yet outlast a reload?** They don't, and nor does the name.
-
 ## How to play
 
 Build three vows from six actions and six circumstances. A life is sixteen seasons. In most of them
@@ -52,6 +38,40 @@ The first three are the brief's.
 6. The three vows are about three different actions.
 7. Each pair of vows collides once, and in the last season all three do. The exception is a vow for
    the morning and one for the night, which never meet.
+
+### Big days
+
+8. Each of the 36 stakes has a scene of its own, its big day. The maker is there, the vow's
+   circumstance holds, and no other vow is tested. You keep the vow at a price, or break it.
+9. A stake is due from the season after it's made, while it stands, its big day hasn't been played,
+   and it hasn't been passed over twice. Up to two due stakes get doors after the usual ones: the
+   oldest first, then by house from the left, then in the order of your vows, and one to a neighbor.
+   Nobody asks in a conflict or the flood.
+10. **A big day is offered only for a stake that stands at that moment, and is played once in a life
+    at most,** even if the stake is made anew.
+11. Taking any other door passes a stake over. Its next door is the last time of asking, and after a
+    second pass the neighbor stops asking. A stake that's made anew starts with no passes.
+    **Passing someone over disturbs no plan.**
+12. **A stake comes good only when you keep its vow on its own big day.** It still rests on the vow,
+    and a break disturbs it like any other plan. If it's then made anew, it's an ordinary stake.
+13. Under each vow, the eulogy tells its big days in order, kept or broken. It then says who stopped
+    asking, and about what, unless you went to that big day in the end.
+
+### Saved lives
+
+14. **No change may rewrite a saved life's past.** A life that was saved before there were big days
+    keeps every season that it has lived, and a finished one keeps its eulogy word for word. Asking
+    starts with the next doors that it shows, and no earlier season counts as a pass.
+
+## Limits
+
+- A plan doesn't change with its vow's circumstance. There's one story for each neighbor and action,
+  so Bi's walk to school can rest on "I never hurry after dark".
+- A vow for the morning and one for the night are allowed, with a hint that it's a loophole. The
+  flood then has a way that breaks nothing.
+- The scooters flow around you whatever you swore, and bend earlier as plans of any kind pile up.
+  Rule 1 is applied to the six neighbors alone.
+- Vows that aren't sworn yet don't outlast a reload, and nor does the name.
 
 ## What's proved
 
