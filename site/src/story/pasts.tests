@@ -1,0 +1,45 @@
+// No change may rewrite a saved life's past. A life is replayed from its steps, so these tests pin
+// what a few hundred saved lives come to. If one fails, mend the change and not the fingerprint.
+import codec
+import random
+import sha256
+import ./eulogy { eulogy_for }
+import ./playthrough { Playthrough, Step, random_vows }
+
+// The steps of sixteen seasons, picked without looking at the story. Where the door or the way
+// that's picked isn't there, that step does nothing, and the next takes the first.
+fn blind_steps(seed: Int, doors: Size) -> List<Step> {
+  var rng = random.new(seed), steps = List<Step>()
+  for _ in 0..16 {
+    way = if rng.chance(0.7) { 0 } else { rng.below(3) }
+    steps += [:visit(rng.below(doors)), :visit(0), :choose(way), :choose(0), :go_on]
+  }
+
+  steps
+}
+
+// Each season's scene, setting and choice, and then the eulogy.
+fn past_of(playthrough: Playthrough) -> Text {
+  seasons = playthrough.life.days.map(day => {
+    setting = day.occasion.setting
+    weather = "{setting.hour.name} {setting.is_raining} {setting.is_market_day}"
+    present = setting.present.map(neighbor => Text(neighbor.name)).join(" ")
+    "{day.occasion.scene.title}, {weather}, {present}: {day.choice.label}"
+  })
+
+  "{seasons.join("\n")}\n{eulogy_for("Thu", playthrough.life).written_out()}"
+}
+
+fn fingerprint(lives: [Playthrough]) -> Text {
+  codec.hex(sha256.sha256(lives.map(past_of).join("\n")))
+}
+
+test "lives that were saved before there were big days keep their seasons and their eulogies" {
+  set_time_limit(120s)
+  lives = List.filled_by(300, seed => {
+    Playthrough(random_vows(seed), seed, steps: blind_steps(seed, 3))
+  })
+
+  expect lives.all(it => it.stage == :mourned)
+  expect fingerprint(lives) == "81febd1d088a063f7dad3f4948a7ca19c0681571ffa325afde664a56f8ee7607"
+}
