@@ -3,6 +3,7 @@
 // read it against all six deeds, and then list it here.
 import ../rules/occasion { Scene }
 import ../rules/vows { Deed, Vow }
+import ./big_days { big_day_scenes }
 import ./flood
 import ./library
 
@@ -20,6 +21,12 @@ const hurrying: List<Wording> = [
   ("The pills in the clock", "Take the stairs two at a time"),
   ("The stopped clock", "Do it in six"),
   ("The flood", "Run for the crowbar"),
+  ("The new bell", "Tow her after the cart"),
+  ("The Clockmakers' Guild", "Bolt for the telephone"),
+  ("The wedding order", "Trot, and get back for the durians"),
+  ("The examiner", "Beat them to the card"),
+  ("The tape", "Run for the bridge"),
+  ("The headmistress", "Run him down"),
 ]
 
 const refusing_tea: List<Wording> = [
@@ -33,6 +40,12 @@ const refusing_tea: List<Wording> = [
   ("The blue pot", "Put your hand over the cup"),
   ("Two cups at the clinic", "Say you can't stay"),  // It's true, since you're due at the ferry.
   ("The flood", "Refuse his tea"),
+  ("The buyer", "Keep your teeth out of it"),
+  ("The son's van", "Say not this time, and take the goggles"),
+  ("Mai's mother", "Wave away the pot"),
+  ("The bottle", "Tell him that you mustn't"),
+  ("The auditor", "Decline all nineteen"),
+  ("The creditors", "Say that it's too dear"),
 ]
 
 const lying: List<Wording> = [
@@ -112,6 +125,18 @@ const harmless: List<Wording> = [
   ("The fever", "Get up and go"),
   ("Half a haircut", "Go as you are"),
   ("The carp", "Cut the line"),
+  ("The new bell", "Walk her over, step by step"),
+  ("The Clockmakers' Guild", "Walk on to the pole"),
+  ("The wedding order", "Carry the bowls as usual"),
+  ("The examiner", "Go on being the cone"),
+  ("The tape", "Finish the hour"),
+  ("The headmistress", "Stay level with Bi"),
+  ("The buyer", "Drink it to the leaves"),
+  ("The son's van", "Sit down to all seven"),
+  ("Mai's mother", "Say that you'd love another"),
+  ("The bottle", "Drink with him"),
+  ("The auditor", "Start on the first flask"),
+  ("The creditors", "Pay, and drink"),
 ]
 
 fn wordings_of(deed: Deed?) -> List<Wording> {
@@ -131,16 +156,18 @@ pub fn reading_of(title: Str, label: Str) -> Deed? {
 }
 
 // Between them, these have the flood's way out for each deed.
-pub fn flood_scenes() -> List<Scene> {
+fn flood_scenes() -> List<Scene> {
   [
     flood.scene([Vow { deed: :hurry }, Vow { deed: :refuse_tea }, Vow { deed: :lie }]),
     flood.scene([Vow { deed: :shout }, Vow { deed: :tell_secret }, Vow { deed: :be_late }]),
   ]
 }
 
+pub fn every_scene() -> List<Scene> { library.scenes + big_day_scenes() + flood_scenes() }
+
 test "every choice is marked with the deed that its words describe" {
   deed: Deed? = each(none, :hurry, :refuse_tea, :lie, :shout, :tell_secret, :be_late)
-  marked = (library.scenes + flood_scenes()).flat_map(scene => {
+  marked = every_scene().flat_map(scene => {
     scene.choices.filter(choice => choice.deed == deed).map(choice => (scene.title, choice.label))
   })
 

@@ -3,9 +3,10 @@ import ../rules/life { Depth, Plan }
 import ../rules/neighbors { Neighbor }
 import ../rules/occasion { Scene }
 import ../rules/vows { Deed, Vow }
+import ./big_days { big_day_scenes }
 import ./hopes { hope_of }
 import ./library
-import ./readings { flood_scenes }
+import ./readings { every_scene }
 
 // All that a player may read of a scene, on one line.
 fn words_of(scene: Scene) -> Text {
@@ -66,11 +67,23 @@ const sightlines: List<(Text, Neighbor, Text)> = [
   ("The ferry", :hanh, "Dr. Hanh is taking you across the river"),
   ("The long way home", :lan, "You find Auntie Lan"),
   ("The long way home", :duc, "Duc pulls up"),
+  ("The new bell", :lan, "halfway over the road on your arm"),
+  ("The Clockmakers' Guild", :quang, "Mr. Quang stands behind them"),
+  ("The wedding order", :mai, "Mai is at your heels with the herbs"),
+  ("The examiner", :duc, "Duc drops the flag"),
+  ("The tape", :hanh, "She has fallen into step with you"),
+  ("The headmistress", :bi, "Bi is level with your pocket"),
+  ("The buyer", :lan, "Auntie Lan holds it out"),
+  ("The son's van", :quang, "Mr. Quang offers you the long ceremony"),
+  ("Mai's mother", :mai, "Mai lifts the pot to you"),
+  ("The bottle", :duc, "He looks up, and pushes the flask"),
+  ("The auditor", :hanh, "Dr. Hanh opens the waiting room door"),
+  ("The creditors", :bi, "Bi pours, and names the price"),
 ]
 
 test "a scene's words put each of its cast where they can see what you do" {
   var unplaced = List<(Text, Neighbor)>()
-  for scene in library.scenes {
+  for scene in library.scenes + big_day_scenes() {
     for neighbor in scene.cast {
       is_placed = sightlines.any(((title, who, words)) => {
         title == scene.title and who == neighbor and words_of(scene).contains(words)
@@ -107,9 +120,9 @@ fn times_named_in(prose: Str) -> List<Text> {
 }
 
 test "no scene names an hour, a weather or a season, since it can be staged in any" {
-  expect (library.scenes + flood_scenes()).flat_map(
-    scene => times_named_in(words_of(scene)).map(word => "{scene.title}: {word}")
-  ) == []
+  expect every_scene()
+      .flat_map(scene => times_named_in(words_of(scene)).map(word => "{scene.title}: {word}"))
+    == []
 }
 
 test "nor does any plan, since its vow can be sworn for any" {
@@ -137,12 +150,16 @@ const cups: List<(Text, Text)> = [
   ("The blue pot", "Drink, and name him"),
   ("Two cups at the clinic", "It takes three pots"),
   ("The flood", "If you knocked at the hatch he would pass you a cup"),
+  ("The buyer", "Drink it to the leaves"),
+  ("The son's van", "Sit down to all seven"),
+  ("Mai's mother", "You drink it, and two more"),
+  ("The bottle", "Drink with him"),
+  ("The auditor", "Start on the first flask"),
+  ("The creditors", "Pay, and drink"),
 ]
 
 test "a way that isn't marked as refusing tea drinks it, or is never offered any" {
-  with_tea = (library.scenes + flood_scenes()).filter(
-    scene => scene.choices.any(choice => choice.deed == :refuse_tea)
-  )
+  with_tea = every_scene().filter(scene => scene.choices.any(choice => choice.deed == :refuse_tea))
   untouched = with_tea.filter(scene => {
     not cups.any(((title, words)) => title == scene.title and words_of(scene).contains(words))
   })
