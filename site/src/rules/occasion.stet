@@ -11,6 +11,9 @@ pub data Choice { label: Text, deed: Deed? = none, outcome: Text = "", price: Te
 pub data Scene { title: Text, cast: List<Neighbor>, text: Text = "", choices: List<Choice> }
   where cast.size >= 1 and choices.size >= 2
 
+// What a neighbor stakes on a vow. It's the same stake however often it's made anew.
+pub data Stake { neighbor: Neighbor, vow: Vow }
+
 // A scene as it happens.
 pub data Occasion { scene: Scene, setting: Setting }
 

@@ -1,19 +1,12 @@
-import ./big_days/hurry
-import ./big_days/refuse_tea
+import ../rules/neighbors { Neighbor }
+import ../rules/vows { Deed, Vow }
 import ./library
 
-fn written() -> List<(Deed, Neighbor, BigDay)> {
-  Neighbor.all.flat_map(maker => {
-    [
-      (Deed.hurry, maker, hurry.big_day_of(maker)),
-      (Deed.refuse_tea, maker, refuse_tea.big_day_of(maker)),
-    ]
-  })
+fn every_stake() -> List<Stake> {
+  Deed.all.flat_map(deed => Neighbor.all.map(neighbor => Stake { neighbor, vow: Vow { deed } }))
 }
 
-pub fn big_day_scenes() -> List<Scene> {
-  written().map(((deed, maker, big_day)) => big_day.scene(maker, deed))
-}
+pub fn big_day_scenes() -> List<Scene> { every_stake().map(scene_for) }
 
 test "no big day shares its title or its price with another scene" {
   scenes = big_day_scenes() + library.scenes
@@ -24,7 +17,8 @@ test "no big day shares its title or its price with another scene" {
 
 test "each way has one sentence of its own for the eulogy, about you and the stake's maker" {
   var sentences = Set<Text>()
-  for (_, maker, big_day) in written() {
+  for stake in every_stake() {
+    (maker, big_day) = (stake.neighbor, big_day_of(stake))
     for way in [big_day.keeping, big_day.breaking] {
       sentence = way.remembered.replace("\n", " ")
       expect sentence.starts_with("you ") and sentence.contains(maker.called)
@@ -33,11 +27,12 @@ test "each way has one sentence of its own for the eulogy, about you and the sta
     }
   }
 
-  expect sentences.size == 2 * written().size
+  expect sentences.size == 72
 }
 
 test "a big day names no neighbor but its maker, since any other may be there or not" {
-  for (_, maker, big_day) in written() {
+  for stake in every_stake() {
+    (maker, big_day) = (stake.neighbor, big_day_of(stake))
     words = "{big_day.text} {big_day.keeping.outcome} {big_day.breaking.outcome}".replace("\n", " ")
     expect Neighbor.all.filter(neighbor => words.contains(neighbor.called)) == [maker]
   }

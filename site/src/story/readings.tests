@@ -59,6 +59,12 @@ const lying: List<Wording> = [
   ("The jasmine", "Say it's the postman"),
   ("The closed bridge", "“A surgeon”"),
   ("The flood", "Tell him Bi is missing"),
+  ("The share-out", "Say that everyone has paid"),
+  ("The dropped screw", "Tell him that they've gone"),
+  ("The man from the bank", "Speak fondly of the north"),
+  ("The hearing", "“Not once in my life”"),
+  ("The tonic", "Say that you owe it everything"),
+  ("The packed bag", "“One day”"),
 ]
 
 const shouting: List<Wording> = [
@@ -72,6 +78,12 @@ const shouting: List<Wording> = [
   ("The temple box", "Shout them down"),
   ("The ferry", "Hail it"),
   ("The flood", "Order him out"),
+  ("The two brothers", "“NOT THERE!”"),
+  ("The crucible", "Yell"),
+  ("The forty pilgrims", "Give him the speech"),
+  ("Fractions", "Shout a bid"),
+  ("The old porter", "Call the dog"),
+  ("The ruler", "Stop the saw"),
 ]
 
 const telling_secrets: List<Wording> = [
@@ -85,6 +97,12 @@ const telling_secrets: List<Wording> = [
   ("The temple box", "Say where she was"),
   ("The long way home", "Explain it to Duc"),
   ("The flood", "Tell him that she loves him"),
+  ("The publisher", "Recite the one about the bicycle"),
+  ("The nephew", "Glance at the right clock"),
+  ("The ostriches", "Tell him about the tin"),
+  ("The aunt from the country", "Whisper the name"),
+  ("The long black car", "Tell him which day she came"),
+  ("The archive", "Give her the time and the place"),
 ]
 
 const being_late: List<Wording> = [
@@ -98,6 +116,12 @@ const being_late: List<Wording> = [
   ("The ferry", "Wait for the next"),
   ("The long way home", "Walk her home yourself"),
   ("The flood", "Sit with him until he's ready"),
+  ("The excursion", "Get on his table"),
+  ("The bandages", "Wait, and play the hand"),
+  ("The first paper", "Stay on to the terminus"),
+  ("The chairman's plane", "Wait for your number"),
+  ("The twins", "Have the dance"),
+  ("The concert", "Stay for the cup"),
 ]
 
 const harmless: List<Wording> = [
@@ -137,6 +161,30 @@ const harmless: List<Wording> = [
   ("The bottle", "Drink with him"),
   ("The auditor", "Start on the first flask"),
   ("The creditors", "Pay, and drink"),
+  ("The share-out", "Name yourself"),  // The secret is your own.
+  ("The dropped screw", "“Not yet”"),
+  ("The man from the bank", "Say that it's someone else"),
+  ("The hearing", "Tell her about the ducks"),  // The secret is your own.
+  ("The tonic", "Say that it does nothing at all"),
+  ("The packed bag", "Tell her that he isn't"),  // Everyone else knows it.
+  ("The two brothers", "Murmur that it's your view"),
+  ("The crucible", "Shape the words clearly"),
+  ("The forty pilgrims", "Pass him a spoon"),
+  ("Fractions", "Say softly, “Try it again”"),
+  ("The old porter", "Go on about the village"),
+  ("The ruler", "Whisper, “Go on”"),
+  ("The publisher", "Say that your bed is your own affair"),
+  ("The nephew", "Look at your shoes"),
+  ("The ostriches", "Ask to hear more about ostriches"),
+  ("The aunt from the country", "Put the lid back on the jar"),
+  ("The long black car", "Say that you never discuss your kitchen"),
+  ("The archive", "Regret that the archive is closed"),
+  ("The excursion", "Carry on to the stall"),
+  ("The bandages", "Lay it face down, and go"),
+  ("The first paper", "Get off at your stop"),
+  ("The chairman's plane", "Give your ticket to number 89"),
+  ("The twins", "Bow, and go for the cool box"),
+  ("The concert", "Leave the mayor to it"),
 ]
 
 fn wordings_of(deed: Deed?) -> List<Wording> {

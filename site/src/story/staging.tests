@@ -79,6 +79,30 @@ const sightlines: List<(Text, Neighbor, Text)> = [
   ("The bottle", :duc, "He looks up, and pushes the flask"),
   ("The auditor", :hanh, "Dr. Hanh opens the waiting room door"),
   ("The creditors", :bi, "Bi pours, and names the price"),
+  ("The share-out", :lan, "She turns to you, and asks"),
+  ("The dropped screw", :quang, "he lays his hands on the bench, and asks you"),
+  ("The man from the bank", :mai, "Mai stands with her back against it"),
+  ("The hearing", :duc, "Duc stands by in a borrowed tie"),
+  ("The tonic", :hanh, "Dr. Hanh is on the step with her tray"),
+  ("The packed bag", :bi, "she looks straight up at you"),
+  ("The two brothers", :lan, "Auntie Lan is holding down the tablecloth"),
+  ("The crucible", :quang, "he is watching your mouth"),
+  ("The forty pilgrims", :mai, "Mai is getting through it by watching your face"),
+  ("Fractions", :duc, "Duc is across the bench from you"),
+  ("The old porter", :hanh, "Dr. Hanh has his other wrist"),
+  ("The ruler", :bi, "Bi is wedged behind your door"),
+  ("The publisher", :lan, "Auntie Lan is an arm"),
+  ("The nephew", :quang, "Mr. Quang can see you both"),
+  ("The ostriches", :mai, "Mai has stopped chopping"),
+  ("The aunt from the country", :duc, "Duc is under a scooter, with one eye showing"),
+  ("The long black car", :hanh, "Dr. Hanh has stopped on the clinic step"),
+  ("The archive", :bi, "Bi is third in a row of suspects"),
+  ("The excursion", :lan, "Auntie Lan has her face against its back window"),
+  ("The bandages", :quang, "Mr. Quang is in his doorway, listening for your step"),
+  ("The first paper", :mai, "Mai is in the doorway with her coat on"),
+  ("The chairman's plane", :duc, "Duc is outside the garage in a peaked cap"),
+  ("The twins", :hanh, "Dr. Hanh is at the clinic window"),
+  ("The concert", :bi, "Bi has one eye at the gap in the curtain"),
 ]
 
 test "a scene's words put each of its cast where they can see what you do" {

@@ -111,7 +111,8 @@ pub fn big_day_of(neighbor: Neighbor) -> BigDay {
         Duc's father has written at last, to ask for money. Duc is on the garage floor with the
         letter and a bottle of rice wine, and he has got the foil off. One glass, and he is back
         where he started. He looks up, and pushes the flask of tea an inch towards you. You have
-        waited two years for a new knee. They do it in six hours, if nothing has passed your lips.
+        waited two years for a new knee. They will do it six hours from now, so long as nothing has
+        passed your lips.
         """,
       price: "a new knee",
       keeping: Way {
