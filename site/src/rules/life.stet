@@ -1,10 +1,11 @@
 // A life on the lane: what you did each day, and the plans that the neighbors built on it.
 import ./neighbors { Neighbor }
-import ./occasion { Choice, Occasion }
+import ./occasion { Choice, Occasion, Stake }
 import ./vows { Vow, Vows }
 
-// What you did on one occasion. The story has one such day in each season.
-pub data Day { occasion: Occasion, choice: Choice }
+// What you did on one occasion. The story has one such day in each season. `passed_over` has the
+// stakes whose doors you were shown, and didn't take.
+pub data Day { occasion: Occasion, choice: Choice, passed_over: List<Stake> = [] }
 
 pub fn Day.breaks(self, vow: Vow) -> Bool { @occasion.breaks(@choice, vow) }
 
@@ -31,6 +32,14 @@ pub type Depth = habit | stake
 pub data Plan { neighbor: Neighbor, vow: Vow, depth: Depth, made: Size, disturbed: Size? = none }
 
 pub fn Plan.stands(self) -> Bool { @disturbed is none }
+
+// The stake that this plan is a try at. It's none for a habit.
+pub fn Plan.stake(self) -> Stake? {
+  if @depth == :stake { Stake { neighbor: @neighbor, vow: @vow } } else { none }
+}
+
+// Whether the plan was standing when this day began.
+pub fn Plan.stood_on(self, day: Size) -> Bool { @made < day <= (@disturbed else day) }
 
 // A disturbed plan can be made again. This tells whether two plans are tries at the same thing.
 pub fn Plan.is_like(self, other: Plan) -> Bool {

@@ -14,8 +14,8 @@ pub data Scene { title: Text, cast: List<Neighbor>, text: Text = "", choices: Li
 // What a neighbor stakes on a vow. It's the same stake however often it's made anew.
 pub data Stake { neighbor: Neighbor, vow: Vow }
 
-// A scene as it happens.
-pub data Occasion { scene: Scene, setting: Setting }
+// A scene as it happens. If it's a big day, `stake` says whose.
+pub data Occasion { scene: Scene, setting: Setting, stake: Stake? = none }
 
 pub fn Scene.host(self) -> Neighbor { @cast[0] }
 

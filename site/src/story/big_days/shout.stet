@@ -1,4 +1,4 @@
-// The big day of each stake on a vow that you never raise my voice.
+// The big day of each stake on a vow that you never raise your voice.
 import ../../rules/neighbors { Neighbor }
 import ../big_days { BigDay, Way }
 
