@@ -67,7 +67,7 @@ view Legend() {
 view Story(playthrough: Playthrough) {
   match playthrough.stage {
     :wandering(offers) => <Wandering life={playthrough.life} offers={offers}/>
-    :deciding(occasion) => <Deciding life={playthrough.life} occasion={occasion}/>
+    :deciding(occasion, _) => <Deciding life={playthrough.life} occasion={occasion}/>
     :reflecting(day) => <Reflecting life={playthrough.life} day={day}/>
     :mourned => <Mourning life={playthrough.life}/>
   }

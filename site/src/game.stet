@@ -24,7 +24,11 @@ pub fn begin(chosen_name: Str, vows: Vows) {
 
 pub fn advance(step: Step) {
   var next = copy @store.value
-  if edit next.game is some(game) { game.steps.push(step) }
+  if edit next.game is some(game) {
+    if not game.steps.has(:start_asking) { game.steps.push(:start_asking) }
+    game.steps.push(step)
+  }
+
   save(next, @store.value)
 }
 

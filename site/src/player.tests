@@ -56,3 +56,53 @@ pub fn after_days(count: Size) -> BrowserTab {
 
   tab
 }
+
+// Clicks the first option that matches a selector, or failing that the next selector.
+fn pick_first(tab: BrowserTab, selectors: [Text]) {
+  options = selectors.flat_map(it => List.filled_by(5, index => "{it}:nth-of-type({index + 1})"))
+  tab.click(css(options.first_where(it => tab.count(css(it)) > 0) else panic("nothing matches")))
+}
+
+// Takes a usual door, if there are doors, and breaks the first vow only if `must_break`. It breaks
+// no other that it needn't. `wanted` narrows the door, where it can.
+pub fn go_elsewhere(tab: BrowserTab, wanted: Str = "", must_break: Bool = false) {
+  usual = ".invitation:not(.is-asking)"
+  if tab.count(css(usual)) > 0 { pick_first(tab, ["{usual}{wanted}", usual]) }
+  first_choice = if must_break { `[data-breaks="0"]` } else { ":not([data-breaks])" }
+  pick_first(tab, [".choice{first_choice}", `.choice:not([data-breaks="0"])`])
+}
+
+pub fn go_on(tab: BrowserTab) { tab.click(css(".onward button")) }
+
+// Takes each of these doors, and then its way.
+pub fn play(tab: BrowserTab, days: [(Str, Str)]) {
+  for (door, way) in days {
+    pick(tab, door)
+    pick(tab, way)
+    go_on(tab)
+  }
+}
+
+pub const punctual_vows = `[{"deed":"be_late"},{"deed":"refuse_tea"},{"deed":"lie"}]`
+
+// The doors of your second autumn. Bi made the only stake so far in your first summer, on "I never
+// turn up late". She, Auntie Lan and Dr. Hanh each have a habit on it.
+pub fn before_the_concert() -> BrowserTab {
+  tab = open_life(vows: punctual_vows, seed: 0)
+  play(tab, [
+    ("The form", "Mention the summer"),
+    ("The fever", "Get up and go"),
+    ("The broken pot", "Clear the cat's name"),
+    ("The carp", "Cut the line"),
+  ])
+
+  tab
+}
+
+// Goes where Bi will see the first vow kept, until she has staked something on it again.
+pub fn win_bi_back(tab: BrowserTab) {
+  while tab.count(css(`.is-lit[aria-label^="Bi's seat at the concert"]`)) == 0 {
+    go_elsewhere(tab, wanted: ":has(.vow-0):has([data-person=bi])")
+    go_on(tab)
+  }
+}

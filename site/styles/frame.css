@@ -8,6 +8,7 @@
   --faint: light-dark(#6d5f56, #b3a99c);
   --rule: light-dark(#ddcfb6, #43404f);
   --alarm: #8f2416;
+  --gold: #d9981a;
 }
 
 @media (min-width: 1700px) and (min-height: 900px) { :root { font-size: 118% } }

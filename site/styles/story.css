@@ -74,6 +74,11 @@
 .invitation { grid-template-columns: 1fr auto }
 .invitation .faces { grid-area: 1 / 2 / span 3; align-self: center }
 
+/* A big day's door is lit like a lantern. */
+.invitation.is-asking { border-color: var(--gold); border-left-width: 6px; background: color-mix(in srgb, var(--gold) 14%, var(--sheet)) }
+.invitation.is-asking .faces { grid-row-end: span 4 }
+.plea { font: italic 1rem / 1.3 var(--serif) }
+
 .story > .conflict {
   display: flex;
   align-items: center;

@@ -1,7 +1,9 @@
 // An ordinary day, on which you choose whose door to go to.
+import ../rules/asking { is_last_time }
 import ../rules/life { Life }
 import ../rules/occasion { Occasion }
 import ../story/calendar
+import ../story/hopes { subject_of }
 import ../story/phrases { capitalized, conditions, names_of }
 import ./parts { Faces, Heading, VowName, step_once }
 
@@ -10,7 +12,11 @@ pub view Wandering(life: Life, offers: [Occasion]) {
     <Heading above={capitalized(calendar.date_of(life.days.size))} title="Where will you go?"/>
     <p>{mood(life)}</p>
     for index, offer in offers key index {
-      <button class="plain option invitation" on.click={step_once(:visit(index), event)}>
+      <button
+        class="plain option invitation"
+        class.is-asking={offer.stake is not none}
+        on.click={step_once(:visit(index), event)}
+      >
         <Invitation life={life} offer={offer}/>
       </button>
     }
@@ -22,6 +28,12 @@ view Invitation(life: Life, offer: Occasion) {
 
   <strong>{offer.scene.title}</strong>
   <Faces neighbors={offer.setting.present}/>
+  if offer.stake is some(stake) {
+    <span class="plea">
+      "{stake.neighbor.called} is asking about {subject_of(stake)}."
+      if is_last_time(life.days, stake) { " " <b>"This is the last time of asking."</b> }
+    </span>
+  }
   <small>"{@place}, {conditions(offer.setting)}. Seen by {names_of(offer.setting.present)}."</small>
   <small class="trial">
     if life.vows.first_where(vow => offer.tests(vow)) is some(vow) {

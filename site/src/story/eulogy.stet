@@ -2,9 +2,10 @@
 import ../rules/legacy { Legacy, legacy_of }
 import ../rules/life { Life, Plan, by_house, relies }
 import ../rules/neighbors { Neighbor }
+import ../rules/occasion { Stake }
 import ../rules/vows { Deed, Vow }
 import ./calendar
-import ./hopes { hope_of, tribute_for }
+import ./hopes { hope_of, subject_of, tribute_for }
 import ./phrases { listed }
 
 pub data Tribute { key speaker: Neighbor, subject: Text, words: Text }
@@ -122,11 +123,9 @@ fn tributes(standing: [Plan]) -> List<Tribute> {
   by_house(standing.filter(plan => plan.depth == :stake)).map(tribute)
 }
 
-// The subject reads as in "her first business".
 fn tribute(plan: Plan) -> Tribute {
-  speaker = plan.neighbor
-  subject = hope_of(plan).name.replace("{speaker.called}'s", speaker.possessive)
-  Tribute { speaker, subject, words: tribute_for(plan) }
+  subject = subject_of(Stake { neighbor: plan.neighbor, vow: plan.vow })
+  Tribute { speaker: plan.neighbor, subject, words: tribute_for(plan) }
 }
 
 fn record(life: Life, vow: Vow) -> Text {

@@ -1,5 +1,8 @@
 // The words for each plan.
 import ../rules/life { Plan }
+import ../rules/neighbors { Neighbor }
+import ../rules/occasion { Stake }
+import ../rules/vows { Vow }
 import ./hopes/be_late
 import ./hopes/hurry
 import ./hopes/lie
@@ -15,20 +18,26 @@ pub data Hopes { habit: Hope, stake: Hope, tribute: Text }
 
 pub fn hope_of(plan: Plan) -> Hope {
   match plan.depth {
-    :habit => hopes_behind(plan).habit
-    :stake => hopes_behind(plan).stake
+    :habit => hopes_behind(plan.neighbor, plan.vow).habit
+    :stake => hopes_behind(plan.neighbor, plan.vow).stake
   }
 }
 
-pub fn tribute_for(plan: Plan) -> Text { hopes_behind(plan).tribute }
+pub fn tribute_for(plan: Plan) -> Text { hopes_behind(plan.neighbor, plan.vow).tribute }
 
-fn hopes_behind(plan: Plan) -> Hopes {
-  match plan.vow.deed {
-    :hurry => hurry.hopes_of(plan.neighbor)
-    :refuse_tea => refuse_tea.hopes_of(plan.neighbor)
-    :lie => lie.hopes_of(plan.neighbor)
-    :shout => shout.hopes_of(plan.neighbor)
-    :tell_secret => tell_secret.hopes_of(plan.neighbor)
-    :be_late => be_late.hopes_of(plan.neighbor)
+// As in "her first business".
+pub fn subject_of(stake: Stake) -> Text {
+  Stake { neighbor, vow } = stake
+  hopes_behind(neighbor, vow).stake.name.replace("{neighbor.called}'s", neighbor.possessive)
+}
+
+fn hopes_behind(neighbor: Neighbor, vow: Vow) -> Hopes {
+  match vow.deed {
+    :hurry => hurry.hopes_of(neighbor)
+    :refuse_tea => refuse_tea.hopes_of(neighbor)
+    :lie => lie.hopes_of(neighbor)
+    :shout => shout.hopes_of(neighbor)
+    :tell_secret => tell_secret.hopes_of(neighbor)
+    :be_late => be_late.hopes_of(neighbor)
   }
 }

@@ -2,33 +2,46 @@
 // is worked out again from them, so a saved game can't hold a plan that the rules didn't make.
 import json { Json }
 import ../rules/life { Day, Life }
-import ../rules/occasion { Occasion }
+import ../rules/occasion { Occasion, Stake }
 import ../rules/vows { Vows }
 import ./calendar
 import ./storyteller
 
-pub type Stage = wandering(List<Occasion>) | deciding(Occasion) | reflecting(Day) | mourned
+pub type Stage =
+  | wandering(List<Occasion>)
+  | deciding(occasion: Occasion, passed_over: List<Stake>)
+  | reflecting(Day)
+  | mourned
 
-pub type Step = visit(Size) | choose(Size) | go_on
+// The steps before `start_asking` were saved before there were big days, and are replayed without
+// them.
+pub type Step = visit(Size) | choose(Size) | go_on | start_asking
 pub Step is Json
 
-pub type Playthrough { pub readonly life: Life, pub readonly stage: Stage, seed: Int }
+pub type Playthrough {
+  pub readonly life: Life,
+  pub readonly stage: Stage,
+  seed: Int,
+  has_big_days: Bool = false,
+}
   // You only ever did what a scene offered.
   claim every day in @life.days { day.occasion.scene.choices.has(day.choice) }
   // The news is of the latest day, and the eulogy comes only after the last.
   claim match @stage {
-    :wandering(_) | :deciding(_) => @life.days.size < calendar.days_in_a_life
+    :wandering(_) | :deciding(_, _) => @life.days.size < calendar.days_in_a_life
     :reflecting(day) => @life.days.last() == day and @life.days.size <= calendar.days_in_a_life
     :mourned => @life.days.size == calendar.days_in_a_life
   }
 
+// If asking doesn't start among the steps, it starts after them.
 pub fn Playthrough.new(take vows: Vows, seed: Int, steps: [Step] = []) -> Playthrough {
   claim result.life.vows == vows
 
   life = Life(vows)
-  stage = next_stage(life, seed)
+  stage = next_stage(life, seed, has_big_days: false)
   var playthrough = Playthrough { life, stage, seed }
   for step in steps { playthrough.advance(step) }
+  playthrough.advance(:start_asking)
   playthrough
 }
 
@@ -38,14 +51,14 @@ pub fn Playthrough.advance(edit self, step: Step) {
 
   // A door leads to the scene that it offered.
   claim if (old @stage, step) is (:wandering(offers), :visit(index)) and index < offers.size {
-    @stage == :deciding(offers[index])
+    @stage is :deciding(entered, _) and entered == offers[index]
   }
 
   // The day that's lived is the scene that you were shown and the choice that you made. No other
   // step touches a plan.
-  claim if (old @stage, step) is (:deciding(shown), :choose(index))
+  claim if (old @stage, step) is (:deciding(shown, passed_over), :choose(index))
       and index < shown.scene.choices.size {
-    lived = Day { occasion: shown, choice: shown.scene.choices[index] }
+    lived = Day { occasion: shown, choice: shown.scene.choices[index], passed_over }
     @life.days == old @life.days + [lived] and @stage == :reflecting(lived)
   } else {
     identical(@life, old @life)
@@ -57,27 +70,35 @@ pub fn Playthrough.advance(edit self, step: Step) {
   }
 
   // Nobody gets out of a scene without making one of its choices.
-  claim if old @stage is :deciding(_) and @life.days.size == old @life.days.size {
+  claim if old @stage is :deciding(_, _) and @life.days.size == old @life.days.size {
     @stage == old @stage
   }
 
   match (copy @stage, step) {
-    (:wandering(offers), :visit(index)) => @stage = :deciding(offers.get(index) else return)
-    (:deciding(occasion), :choose(index)) => {
-      day = Day { occasion, choice: occasion.scene.choices.get(index) else return }
+    (:wandering(offers), :visit(index)) => {
+      taken = offers.get(index) else return
+      asking = offers.filter_map(offer => offer.stake)
+      @stage = :deciding(taken, asking.filter(stake => stake != taken.stake))
+    }
+    (:deciding(occasion, passed_over), :choose(index)) => {
+      day = Day { occasion, choice: occasion.scene.choices.get(index) else return, passed_over }
       @life.live_through(day)
       @stage = :reflecting(day)
     }
-    (:reflecting(_), :go_on) => @stage = next_stage(@life, @seed)
+    (:reflecting(_), :go_on) => @stage = next_stage(@life, @seed, @has_big_days)
+    (stage, :start_asking) if not @has_big_days => {
+      @has_big_days = true
+      if stage is :wandering(_) { @stage = next_stage(@life, @seed, has_big_days: true) }
+    }
     else => return
   }
 }
 
-fn next_stage(life: Life, seed: Int) -> Stage {
+fn next_stage(life: Life, seed: Int, has_big_days: Bool) -> Stage {
   if life.days.size >= calendar.days_in_a_life { return :mourned }
 
-  offers = storyteller.offers(life, seed)
-  if offers is [only] { :deciding(only) } else { :wandering(offers) }
+  offers = storyteller.offers(life, seed, has_big_days)
+  if offers is [only] { :deciding(only, []) } else { :wandering(offers) }
 }
 
 // The position, among the life's days, of the day that's being told.

@@ -1,4 +1,6 @@
 import random
+import ../rules/neighbors { Neighbor }
+import ../rules/setting { Setting }
 import ../rules/vows { Circumstance, Deed, Vow, can_meet }
 
 const absolute: Vows = [Vow { deed: :hurry }, Vow { deed: :refuse_tea }, Vow { deed: :lie }]
@@ -10,7 +12,7 @@ pub fn random_life(vows: Vows, seed: Int) -> List<Playthrough> {
     stages.push(playthrough)
     step: Step = match playthrough.stage {
       :wandering(offers) => :visit(rng.below(offers.size))
-      :deciding(occasion) => :choose(rng.below(occasion.scene.choices.size))
+      :deciding(occasion, _) => :choose(rng.below(occasion.scene.choices.size))
       :reflecting(_) => :go_on
       :mourned => return stages
     }
@@ -67,9 +69,12 @@ test "an ordinary day has a door where a vow is tested, and no conflict" (seed: 
   vows = random_vows(seed)
   for playthrough in random_life(vows, seed) {
     :wandering(offers) = playthrough.stage else continue
-    expect offers.any(offer => vows.any(vow => offer.tests(vow)))
+    expect offers.any(offer => offer.stake is none and vows.any(vow => offer.tests(vow)))
     expect not offers.any(offer => offer.is_conflict(vows))
-    expect Set.of(offers.map(offer => offer.scene.host())).size == offers.size
+    (usual, asked) =
+      (offers.filter(it => it.stake is none), offers.filter(it => it.stake is not none))
+    expect offers == usual + asked
+    expect [usual, asked].all(doors => Set.of(doors.map(it => it.scene.host())).size == doors.size)
     expect offers.all(offer => offer.scene.cast.all(it => offer.setting.present.has(it)))
   }
 }
@@ -81,4 +86,50 @@ test "a step that's out of place or out of range changes nothing" {
   chosen = Playthrough(absolute, 1, steps: [:visit(0), :choose(1)])
   expect chosen.life.days.size == 1 and chosen.today() == 0
   expect Playthrough(absolute, 1, steps: [:visit(0), :choose(2), :choose(1), :choose(0)]) == chosen
+}
+
+test "a big day has its maker and an onlooker, tests its own vow alone, and has a way to keep it" (
+  seed: u16,
+) {
+  vows = random_vows(seed)
+  for playthrough in random_life(vows, seed) {
+    :wandering(offers) = playthrough.stage else continue
+    for offer in offers {
+      stake = offer.stake else continue
+      expect offer.scene.host() == stake.neighbor and offer.setting.present.size >= 2
+      expect vows.filter(vow => offer.tests(vow)) == [stake.vow]
+      expect offer.scene.choices.map(it => (offer.keeps(it, stake.vow), it.price is not none))
+        == [(true, true), (false, false)]
+    }
+  }
+}
+
+// The settings in which a stake on the first of these vows is offered, over many lives.
+fn big_day_settings(vow: Vow, maker: Neighbor) -> List<Setting> {
+  vows: Vows = [vow, Vow { deed: :shout }, Vow { deed: :be_late }]
+  var settings = List<Setting>()
+  for seed in 0..100 {
+    for playthrough in random_life(vows, seed) {
+      :wandering(offers) = playthrough.stage else continue
+      settings += offers
+        .filter(it => it.stake == Stake { neighbor: maker, vow })
+        .map(it => it.setting)
+    }
+  }
+
+  expect not settings.is_empty()
+  settings
+}
+
+test "a big day is always in its vow's circumstance" {
+  set_time_limit(120s)
+  for maker in Neighbor.all {
+    at_night = big_day_settings(Vow { deed: :hurry, when: :after_dark }, maker)
+    expect at_night.all(setting => setting.hour == :night)
+  }
+
+  expect big_day_settings(Vow { deed: :lie, when: :near_a_child }, :duc)
+    .all(setting => setting.present.has(:bi))
+  expect big_day_settings(Vow { deed: :refuse_tea, when: :in_the_rain }, :mai)
+    .all(setting => setting.is_raining)
 }

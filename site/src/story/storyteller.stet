@@ -1,11 +1,13 @@
 // Decides what can happen next in a life. The same life and seed always give the same answer.
 import random { Rng }
+import ../rules/asking { who_asks }
 import ../rules/life { Life, next_depth }
 import ../rules/neighbors { Neighbor }
-import ../rules/occasion { Occasion, Scene }
+import ../rules/occasion { Occasion, Scene, Stake }
 import ../rules/seeking { hardest_conflict, stagings }
 import ../rules/setting { Hour, Setting }
 import ../rules/vows { Vow }
+import ./big_days
 import ./calendar
 import ./flood
 import ./library
@@ -13,8 +15,9 @@ import ./library
 // The dilemmas read better once you've met the neighbors, so the first days have none.
 const days_to_settle_in = 3
 
-// The occasions that you can choose among today. A conflict or the flood comes alone.
-pub fn offers(life: Life, seed: Int) -> List<Occasion> {
+// The occasions that you can choose among today. A conflict or the flood comes alone. Big days come
+// after the usual doors and are drawn after them, so those are the same whoever is asking.
+pub fn offers(life: Life, seed: Int, has_big_days: Bool) -> List<Occasion> {
   today = life.days.size
   if calendar.is_flood_day(today) { return [worst_flood(life)] }
 
@@ -25,7 +28,12 @@ pub fn offers(life: Life, seed: Int) -> List<Occasion> {
     return [found]
   }
 
-  invitations(life, scenes, edit rng)
+  var doors = invitations(life, scenes, edit rng)
+  if has_big_days {
+    for stake in who_asks(life) { doors.push(big_day(stake, life, edit rng)) }
+  }
+
+  doors
 }
 
 fn unplayed_scenes(life: Life) -> List<Scene> {
@@ -64,14 +72,24 @@ fn invitations(life: Life, scenes: [Scene], edit rng: Rng) -> List<Occasion> {
       is_only_about(scene, vow, life.vows) and found.all(it => it.scene.host() != scene.host())
     }) else continue
 
-    var setting = any_setting(scene, edit rng)
-    setting.include(onlooker_for(vow, life, scene, edit rng))
-    if found.is_empty() or rng.chance(0.7) { vow.when.bring_about(edit setting) }
-    if setting.is_market_day { setting.include(any_neighbor(edit rng)) }
+    setting = setting_for(scene, vow, life, edit rng, must_bind: found.is_empty())
     found.push(Occasion { scene, setting })
   }
 
   found.sorted_by(it => Int(it.scene.host()))
+}
+
+fn big_day(stake: Stake, life: Life, edit rng: Rng) -> Occasion {
+  scene = big_days.scene_for(stake)
+  Occasion { scene, setting: setting_for(scene, stake.vow, life, edit rng, must_bind: true), stake }
+}
+
+fn setting_for(scene: Scene, vow: Vow, life: Life, edit rng: Rng, must_bind: Bool) -> Setting {
+  var setting = any_setting(scene, edit rng)
+  setting.include(onlooker_for(vow, life, scene, edit rng))
+  if must_bind or rng.chance(0.7) { vow.when.bring_about(edit setting) }
+  if setting.is_market_day { setting.include(any_neighbor(edit rng)) }
+  setting
 }
 
 // A scene that involves two of your vows is saved for a conflict.

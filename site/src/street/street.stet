@@ -42,8 +42,14 @@ pub view Street(tableau: Tableau, is_moving: Bool, on.visit: Size) {
     } else {
       <Traffic trust={tableau.trust()} is_moving={is_moving} has_walker={not tableau.is_funeral}/>
     }
-    for index, host in tableau.invitations key host {
-      <Beckoning host={host} on.pick={on.visit(index)}/>
+    for index, offer in tableau.invitations key offer.scene.title {
+      host = offer.scene.host()
+      <Beckoning
+        host={host}
+        is_asking={offer.stake is not none}
+        is_upstairs={tableau.invitations[..index].any(other => other.scene.host() == host)}
+        on.pick={on.visit(index)}
+      />
     }
     if tableau.setting.is_raining { <backdrop.Rain/> }
   </svg>
@@ -62,18 +68,30 @@ view Scenery(is_market_day: Bool) {
   </g>
 }
 
-// A shortcut for the pointer. The story's own buttons lead to the same doors.
-view Beckoning(host: Neighbor, on.pick) {
+// A shortcut for the pointer. The story's own buttons lead to the same doors. A house can have a
+// big day as well as a usual door, and then the second bubble goes above the first.
+view Beckoning(host: Neighbor, is_asking: Bool, is_upstairs: Bool, on.pick) {
   <g
     class="beckoning"
-    transform="translate({layout.house_middle(host) + 10} 460)"
+    class.is-asking={is_asking}
+    transform="translate({layout.house_middle(host) + 10} {if is_upstairs { 400 } else { 460 }})"
     role="presentation"
     on.click={if event.click_count <= 1 { on.pick() }}
   >
-    <rect x="-50" y="-50" width="100" height="135" fill="transparent"/>
+    <rect
+      x="-50"
+      y="-50"
+      width="100"
+      height={if is_upstairs { 60 } else { 135 }}
+      fill="transparent"
+    />
     <g class="bubble">
       <path d="M -14 -40 h 28 a 14 14 0 0 1 0 28 h -7 l -7 10 l -7 -10 h -7 a 14 14 0 0 1 0 -28"/>
-      for x in [-11, 0, 11] { <circle cx={x} cy="-26" r="3"/> }
+      if is_asking {
+        <text y="-17.5">"?"</text>
+      } else {
+        for x in [-11, 0, 11] { <circle cx={x} cy="-26" r="3"/> }
+      }
     </g>
   </g>
 }

@@ -84,3 +84,15 @@ test "a vow that's broken at every chance has a knot for each break" {
   expect tab.texts(css(".account.vow-0 small")) == ["0 plans · kept 0 · broken 10"]
   expect hanging(tab, 0) == [0, 0, 10]
 }
+
+test "a big day has a bubble of its own, above any other at the same house" {
+  (bubble, title) = each(
+    (".beckoning:not(.is-asking)[transform='translate(860 460)']", "The doll's tea party"),
+    (".beckoning.is-asking[transform='translate(860 400)']", "The packed bag"),
+  )
+
+  tab = after_days(8)
+  expect tab.count(css(".beckoning")) == tab.count(css(".invitation"))
+  tab.click(css(bubble))
+  expect tab.texts(css("h2")) == [title]
+}

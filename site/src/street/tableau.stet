@@ -8,13 +8,13 @@ import ../story/calendar
 import ../story/playthrough { Playthrough }
 import ./layout
 
-// `invitations` are the hosts of today's doors. `gathering` is the x at which those who are present
-// have gathered, while everyone else is indoors.
+// `invitations` are today's doors. `gathering` is the x at which those who are present have
+// gathered, while everyone else is indoors.
 pub data Tableau {
   life: Life,
   setting: Setting,
   day: Size = 0,
-  invitations: List<Neighbor> = [],
+  invitations: List<Occasion> = [],
   gathering: Int? = none,
   is_flooded: Bool = false,
   is_funeral: Bool = false,
@@ -27,9 +27,9 @@ pub fn tableau_of(playthrough: Playthrough) -> Tableau {
       life,
       day,
       setting: Setting { hour: if day % 2 == 0 { Hour.morning } else { :afternoon } },
-      invitations: offers.map(offer => offer.scene.host()),
+      invitations: offers,
     }
-    :deciding(occasion) => during(occasion, life, day)
+    :deciding(occasion, _) => during(occasion, life, day)
     :reflecting(lived) => during(lived.occasion, life, day)
     :mourned => Tableau {
       life,
