@@ -1,5 +1,5 @@
-import test_tabs { css, open_tab }
-import ./player { first_ways, saved_life }
+import test_tabs { BrowserTab, css, open_tab }
+import ./player { first_ways, go_elsewhere, go_on, punctual_vows, saved_life }
 
 with test_tabs
 
@@ -35,4 +35,46 @@ test "no click or answer touches a life that another tab has saved in the meanti
 
   if control is "Start over" | "Live another life" { tab.click("Leave") }
   expect tab.stored(:local, "life") == other_life
+}
+
+// Eight seasons, as the page saved them before there were big days. Bi's stake dates from the
+// fourth, and is the oldest.
+const two_years = `{"visit":1},{"choose":0},"go_on",{"visit":0},{"choose":1},"go_on",{"visit":0},{"choose":1},"go_on",{"visit":2},{"choose":1},"go_on",{"visit":0},{"choose":0},"go_on",{"choose":0},"go_on",{"visit":0},{"choose":0},"go_on",{"visit":0},{"choose":1},"go_on"`
+
+fn open_old_life(more_steps: Str) -> BrowserTab {
+  tab = open_tab("/")
+  steps = "[{two_years}{more_steps}]"
+  tab.store(:local, "life", saved_life(vows: punctual_vows, seed: 0, steps: steps))
+  tab
+}
+
+test "an old life opens as it was left, and its first pass is at the doors that it then shows" {
+  tab = open_old_life("")
+  expect tab.texts(css(".dateline")) == ["Your third autumn"]
+  expect tab.texts(css(".account small"))
+    == ["6 plans · kept 3 · broken 0", "8 plans · kept 3 · broken 0", "0 plans · kept 2 · broken 1"]
+  expect tab.texts(css(".invitation strong"))[..4]
+    == ["The ninth cup", "The inspector", "The ferry", "The concert"]
+  expect tab.texts(css(".plea"))[0] == "Bi is asking about her seat at the concert."
+
+  for _ in 0..2 {
+    go_elsewhere(tab)
+    go_on(tab)
+  }
+
+  tab.reload()
+  expect tab.texts(css(".dateline")) == ["Your third spring"]
+  expect tab.texts(css(".plea"))[0]
+    == "Bi is asking about her seat at the concert. This is the last time of asking."
+}
+
+test "an old life that was left in a scene, or on its news, passed nobody over to get there" {
+  tab = open_old_life(each(`,{"visit":0}`, `,{"visit":0},{"choose":1}`))
+  if tab.count(css(".choice")) > 0 { go_elsewhere(tab) }
+  go_on(tab)
+  go_elsewhere(tab)
+  go_on(tab)
+  tab.reload()
+  expect tab.texts(css(".dateline")) == ["Your third spring"]
+  expect tab.texts(css(".plea"))[0] == "Bi is asking about her seat at the concert."
 }

@@ -43,3 +43,44 @@ test "lives that were saved before there were big days keep their seasons and th
   expect lives.all(it => it.stage == :mourned)
   expect fingerprint(lives) == "81febd1d088a063f7dad3f4948a7ca19c0681571ffa325afde664a56f8ee7607"
 }
+
+test "wherever an old life was left, it keeps those seasons however it goes on" (
+  seed: u16,
+  left_at: u8,
+) {
+  (vows, saved) = (random_vows(seed), blind_steps(seed, 3)[..left_at % 81])
+  lived = Playthrough(vows, seed, steps: saved).life.days
+  expect lived.all(day => day.passed_over.is_empty() and day.occasion.stake is none)
+
+  // Going on in one sitting is the same as reloading at the end.
+  var resumed = Playthrough(vows, seed, steps: saved)
+  for step in blind_steps(Int(seed) + 1, 5) { resumed.advance(step) }
+  expect resumed.life.days[..lived.size] == lived
+  expect resumed
+    == Playthrough(vows, seed, steps: saved + [:start_asking] + blind_steps(Int(seed) + 1, 5))
+}
+
+// Late in a life that has used up two vows' scenes, there can be just one usual door.
+test "a lone door is still walked into in an old life, but is a choice once somebody asks" {
+  seed = 363
+  vows = random_vows(seed)
+  var steps = List<Step>()
+  for _ in 0..14 {
+    if Playthrough(vows, seed, steps: steps).stage is :wandering(offers) {
+      doors = [vows[0], vows[2]].filter_map(vow => {
+        offers.find_where(
+          it => it.stake is none and it.scene.choices.any(way => way.deed == vow.deed)
+        )
+      })
+
+      steps.push(:visit(doors.first() else 0))
+    }
+
+    steps += [:choose(0), :go_on]
+  }
+
+  :deciding(lone, []) = Playthrough(vows, seed, steps: steps).stage else panic("it has doors")
+  steps.insert(steps.size - 1, :start_asking)
+  :wandering(offers) = Playthrough(vows, seed, steps: steps).stage else panic("it has no doors")
+  expect offers[0] == lone and offers[1..].all(offer => offer.stake is not none)
+}
