@@ -21,11 +21,13 @@
 .silk { fill: #57525c; transition: fill 1.2s }
 .flame { fill: #fff0b8; opacity: 0.1; transition: opacity 1.2s }
 .glow { opacity: 0; pointer-events: none; transition: opacity 1.2s }
+.star { stroke: #3a2a26; stroke-width: 2; stroke-linejoin: round }
 .cap { stroke: #3a2a26; stroke-width: 4; stroke-linecap: round }
 .tassel { stroke: #c9932f; stroke-width: 2 }
 
 .lantern.is-lit { rotate: 0deg; opacity: 1; animation: sway 2.6s ease-in-out infinite alternate }
 .is-lit .silk { fill: var(--vow) }
+.hour-night .is-lit .star { stroke: #ffe2a0 }
 .is-lit .flame { opacity: 0.36 }
 .is-lit .glow { opacity: 0.45 }
 .hour-night .is-lit .glow { opacity: 0.8 }

@@ -9,6 +9,7 @@
   --rule: light-dark(#ddcfb6, #43404f);
   --alarm: #8f2416;
   --gold: #d9981a;
+  --gilt: color-mix(in srgb, var(--gold) 14%, var(--sheet));
 }
 
 @media (min-width: 1700px) and (min-height: 900px) { :root { font-size: 118% } }

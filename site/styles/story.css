@@ -75,7 +75,7 @@
 .invitation .faces { grid-area: 1 / 2 / span 3; align-self: center }
 
 /* A big day's door is lit like a lantern. */
-.invitation.is-asking { border-color: var(--gold); border-left-width: 6px; background: color-mix(in srgb, var(--gold) 14%, var(--sheet)) }
+.invitation.is-asking { border-color: var(--gold); border-left-width: 6px; background: var(--gilt) }
 .invitation.is-asking .faces { grid-row-end: span 4 }
 .plea { font: italic 1rem / 1.3 var(--serif) }
 
@@ -100,6 +100,11 @@
 .news li small { display: block; color: var(--faint); font: 0.75rem var(--font-sans) }
 .news .stake small { color: var(--ink); font-weight: 700 }
 .broken .portrait { filter: grayscale(1) }
+
+/* A stake that has come good, or a neighbor who has stopped asking. */
+.story .tidings { display: flex; align-items: center; gap: 0.7rem; font: 1.02rem / 1.3 var(--serif) }
+.story .came-good { padding: 0.5rem 0.7rem; border-radius: 0.5rem; background: var(--gilt); font-weight: 600 }
+.story .stopped-asking { padding-top: 0.8rem; border-top: 1px solid var(--rule); font-style: italic }
 
 /* The way on stays in reach under a long list of news. */
 .onward { position: sticky; bottom: 0; padding: 0.75rem 0; background: linear-gradient(transparent, var(--paper) 35%) }

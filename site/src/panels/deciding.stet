@@ -1,5 +1,6 @@
 // A scene, with what you can do in it and what each choice would disturb.
 import icons { Icon }
+import ../rules/asking { came_good }
 import ../rules/life { Life, by_house }
 import ../rules/occasion { Choice, Occasion }
 import ../story/calendar
@@ -54,7 +55,10 @@ view Consequences(life: Life, occasion: Occasion, choice: Choice) {
 }
 
 fn warning(life: Life, occasion: Occasion, choice: Choice) -> Text {
-  names = by_house(life.at_risk(occasion, choice)).map(plan => hope_of(plan).name)
+  names = by_house(life.at_risk(occasion, choice)).map(plan => {
+    hope_of(plan).name + if came_good(life, plan) is none { "" } else { " (which has come good)" }
+  })
+
   if names.is_empty() { return "Nobody is counting on it just now." }
   "Disturbs {names.size.with_noun("plan", "plans")}: {listed(names)}."
 }

@@ -1,6 +1,7 @@
 // The account of each vow: a card under the picture, which opens the list of what rests on it.
 import widgets/dialog
 import widgets/tabs
+import ../rules/asking { came_good }
 import ../rules/life { Life, Plan, by_house }
 import ../rules/vows { Vow }
 import ../story/calendar
@@ -67,8 +68,10 @@ view Account(life: Life, vow: Vow) {
 }
 
 fn history(life: Life, plan: Plan) -> Text {
-  seen = "Saw it kept in {reminder(life, plan.made)}."
-  if plan.disturbed is some(day) { "{seen} Disturbed in {reminder(life, day)}." } else { seen }
+  var told = "Saw it kept in {reminder(life, plan.made)}."
+  if came_good(life, plan) is some(day) { told.add(" Came good in {reminder(life, day)}.") }
+  if plan.disturbed is some(day) { told.add(" Disturbed in {reminder(life, day)}.") }
+  told
 }
 
 fn reminder(life: Life, day: Size) -> Text {

@@ -1,9 +1,12 @@
-// What came of a choice: the plans that it disturbed, and those that it began.
+// What came of a choice: the plans that it disturbed, began or made good, and who has stopped
+// asking.
+import ../rules/asking { came_good, stopped_asking_on }
 import ../rules/life { Day, Life, Plan }
 import ../rules/neighbors { Neighbor }
+import ../rules/occasion { Stake }
 import ../rules/vows { Vow }
 import ../story/calendar
-import ../story/hopes { hope_of }
+import ../story/hopes { hope_of, subject_of }
 import ../story/phrases { capitalized, names_of }
 import ../street/people { Portrait }
 import ./parts { Heading, VowName, step_once }
@@ -27,6 +30,9 @@ pub view Reflecting(life: Life, day: Day) {
     }
     if not life.vows.any(vow => day.occasion.tests(vow)) {
       <p class="note">"No vow bound you here, so nobody thinks any differently of you."</p>
+    }
+    for stake in stopped_asking_on(life, @today) key stake.neighbor {
+      <StoppedAsking life={life} stake={stake}/>
     }
     <div class="onward">
       <button class="primary" on.click={step_once(:go_on, event)}>
@@ -58,12 +64,21 @@ view Broken(life: Life, vow: Vow, plans: [Plan]) {
 
 view Kept(life: Life, day: Day, vow: Vow, plans: [Plan]) {
   live fresh = plans.filter(plan => plan.vow == vow)
+  live good = life.resting_on(vow)
+    .filter(plan => came_good(life, plan) == life.days.size - 1)
+    .filter_map(plan => plan.stake())
   live unsurprised = day.occasion.setting.present.filter(neighbor => {
-    @fresh.all(plan => plan.neighbor != neighbor)
+    @fresh.all(plan => plan.neighbor != neighbor) and @good.all(stake => stake.neighbor != neighbor)
   })
 
   <div class="news kept">
     <h3><b>"Kept "</b><VowName vow={vow} life={life}/></h3>
+    for stake in @good key stake.neighbor {
+      <p class="tidings came-good">
+        <Portrait neighbor={stake.neighbor}/>
+        "{stake.neighbor.called}'s stake has come good: {subject_of(stake)}."
+      </p>
+    }
     <ul>
       for plan in @fresh key plan.neighbor {
         <li class={plan.depth.name}>
@@ -82,6 +97,17 @@ view Kept(life: Life, day: Day, vow: Vow, plans: [Plan]) {
       <p class="note">"{names_of(@unsurprised)} already depended on it, and never doubted you."</p>
     }
   </div>
+}
+
+// The door that you took instead may have broken the stake's vow.
+view StoppedAsking(life: Life, stake: Stake) {
+  <p class="tidings stopped-asking">
+    <Portrait neighbor={stake.neighbor}/>
+    <span>
+      "{stake.neighbor.called} has stopped asking about {subject_of(stake)}."
+      if life.resting_on(stake.vow).any(plan => plan.stake() == stake) { " The plan still stands." }
+    </span>
+  </p>
 }
 
 fn kind_of(plan: Plan, life: Life) -> Text {

@@ -19,12 +19,15 @@ test "a big day's door follows the usual ones, and says who's asking about what"
 test "a stake that's passed over asks once more, but not in a conflict" {
   tab = before_the_concert()
   go_elsewhere(tab)
+  expect tab.count(css(".stopped-asking")) == 0
   go_on(tab)
   expect tab.count(css(".conflict")) == 1 and tab.count(css(".invitation, .beckoning")) == 0
   go_elsewhere(tab)
   go_on(tab)
   expect tab.texts(css(".dateline")) == ["Your second spring"] and pleas(tab)[0] == last_time
   go_elsewhere(tab)
+  expect tab.texts(css(".stopped-asking"))
+    == ["Bi has stopped asking about her seat at the concert. The plan still stands."]
   go_on(tab)
   expect tab.texts(css(".dateline")) == ["Your second summer"]
   expect not tab.has_text(css(".story"), "concert")
@@ -52,6 +55,8 @@ test "two ask at a time, one to a neighbor, and only a door that's shown is pass
 
   pick(tab, "The auditor")
   pick(tab, "Start on the first flask")
+  expect tab.texts(css(".stopped-asking"))
+    == ["Duc has stopped asking about his riding school. The plan still stands."]
   go_on(tab)
   tab.click(css(`.choice:not([data-breaks="1"])`))
   go_on(tab)

@@ -1,5 +1,6 @@
 // Each vow is a cord strung over the lane. Each plan that rests on it is a lantern, which hangs
 // from that cord above its maker's house.
+import ../rules/asking { came_good }
 import ../rules/life { Life, Plan }
 import ../story/calendar
 import ../story/hopes { hope_of }
@@ -58,7 +59,7 @@ pub view Cord(life: Life, position: Size, is_snapped: Bool) {
     for plan in life.latest_plans(@vow) key (plan.neighbor, plan.depth) {
       offset = if plan.depth == :habit { -26 } else { 22 }
       <g transform={hung_at(position, layout.house_middle(plan.neighbor) + offset)}>
-        <Lantern plan={plan}/>
+        <Lantern plan={plan} has_come_good={came_good(life, plan) is not none}/>
       </g>
     }
   </g>
@@ -73,9 +74,19 @@ view Knots(position: Size, count: Int) {
   }
 }
 
-view Lantern(plan: Plan) {
+// The outline of a star lantern, about its middle.
+const star = "M 0 -29 L 8.2 -11.3 L 27.6 -9 L 13.3 4.3 L 17 23.5 L 0 14 L -17 23.5 L -13.3 4.3 L -27.6 -9 L -8.2 -11.3 Z"
+
+// A stake that has come good is a star, which can be told from a round lantern even on a phone.
+view Lantern(plan: Plan, has_come_good: Bool) {
   live name = hope_of(plan).name
-  live label = if plan.stands() { @name } else { "{@name} (disturbed)" }
+  live label = if not plan.stands() {
+    "{@name} (disturbed)"
+  } else if has_come_good {
+    "{@name} (come good)"
+  } else {
+    @name
+  }
 
   <g
     class="lantern {plan.depth.name}"
@@ -87,9 +98,14 @@ view Lantern(plan: Plan) {
   >
     <circle cy="25" r="38" class="glow" fill="url(#glow)"/>
     <path d="M 0 0 v 9 M 0 42 v 8" class="tassel"/>
-    <ellipse cy="25" rx="19" ry="15.5" class="silk"/>
-    <ellipse cy="25" rx="11" ry="15.5" class="flame"/>
-    <ellipse cy="25" rx="4" ry="15.5" class="flame"/>
-    <path d="M -7 9.5 h 14 M -7 40.5 h 14" class="cap"/>
+    if has_come_good {
+      <path d={star} transform="translate(0 30)" class="silk star"/>
+      <circle cy="30" r="9" class="flame"/>
+    } else {
+      <ellipse cy="25" rx="19" ry="15.5" class="silk"/>
+      <ellipse cy="25" rx="11" ry="15.5" class="flame"/>
+      <ellipse cy="25" rx="4" ry="15.5" class="flame"/>
+      <path d="M -7 9.5 h 14 M -7 40.5 h 14" class="cap"/>
+    }
   </g>
 }
