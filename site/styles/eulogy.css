@@ -1,6 +1,8 @@
 /* The eulogy, set as a speech with the neighbors' own words beside their faces. */
 .eulogy :is(section, footer) { display: grid; gap: 0.75rem; padding-top: 1rem; border-top: 1px solid var(--rule) }
 .eulogy :is(section, footer) p { font: 1.08rem / 1.5 var(--serif) }
+.eulogy .big-day { padding-left: 0.75rem; border-left: 3px solid var(--gold) }
+.eulogy section .unanswered { font-style: italic }
 .eulogy h3 { font-size: 1.25rem }
 .eulogy footer p:last-child { font-size: 1.25rem; font-style: italic }
 

@@ -43,6 +43,10 @@ view VowRemembered(life: Life, passage: Passage) {
   <section>
     <h3><VowName vow={passage.vow} life={life}/></h3>
     for paragraph in passage.paragraphs { <p>{paragraph}</p> }
+    for sentence in passage.big_days { <p class="big-day">{sentence}</p> }
+    if not passage.unanswered.is_empty() {
+      <p class="unanswered">{passage.unanswered.join(" ")}</p>
+    }
     for tribute in passage.tributes {
       <figure>
         <Portrait neighbor={tribute.speaker}/>

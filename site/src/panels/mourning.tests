@@ -1,13 +1,26 @@
-import test_tabs { css }
-import ../player { after_days }
+import test_tabs { BrowserTab, css, open_tab }
+import ../player {
+  after_days, before_the_concert, go_elsewhere, go_on, play, saved_life, win_bi_back,
+}
 
 with test_tabs
 
-test "the eulogy tells what rested on each vow" {
-  tab = after_days(16)
+// The script's whole life, as the page saved it before there were big days.
+const old_steps = `[{"visit":0},{"choose":1},"go_on",{"visit":1},{"choose":0},"go_on",{"visit":2},{"choose":0},"go_on",{"visit":0},{"choose":1},"go_on",{"visit":1},{"choose":0},"go_on",{"choose":0},"go_on",{"visit":0},{"choose":1},"go_on",{"visit":1},{"choose":1},"go_on",{"visit":2},{"choose":0},"go_on",{"choose":0},"go_on",{"visit":1},{"choose":1},"go_on",{"visit":2},{"choose":1},"go_on",{"choose":0},"go_on",{"visit":1},{"choose":0},"go_on",{"visit":2},{"choose":1},"go_on",{"choose":0},"go_on"]`
+
+fn finished_long_ago() -> BrowserTab {
+  tab = open_tab("/")
+  tab.store(:local, "life", saved_life(steps: old_steps))
+  tab
+}
+
+test "the eulogy tells what rested on each vow, and an old life's has nothing more" {
+  is_old = each(true, false)
+  tab = if is_old { finished_long_ago() } else { after_days(16) }
   expect tab.texts(css("h2")) == ["For Thu"]
   expect tab.has_text(css(".eulogy"), "having first finished your cup")
-  expect tab.texts(css(".eulogy section p")) == [
+  expect (tab.count(css(".unanswered")) == 0) == is_old
+  expect tab.texts(css(".eulogy section p:not(.unanswered)")) == [
     "We saw you keep it 6 times. You broke it in your second winter, your fourth autumn and the flood. "
       + "At the end nothing rested on it.",
     "It had once held up Mr. Quang's time check, Mr. Quang's great pendulum, Mai's soft eggs, "
@@ -67,4 +80,80 @@ test "a slip of the hand beside the copy button doesn't erase the eulogy" {
   tab.click("Live another life")
   tab.reload()
   expect tab.texts(css("h2")) == ["For Thu"]
+}
+
+const sang = "In your second autumn, you walked out on first prize for kumquats to be in the front row, and Bi "
+  + "sang her solo to you, right to the end."
+
+// Lives to the end by the usual doors. Where it can, it takes one that's `wanted`.
+fn live_out(tab: BrowserTab, wanted: Str = "") {
+  while tab.count(css(".eulogy")) == 0 {
+    go_elsewhere(tab, wanted: wanted)
+    go_on(tab)
+  }
+}
+
+fn on_first_vow(tab: BrowserTab, part: Str) -> List<Text> {
+  tab.texts(css(".eulogy section:first-of-type {part}"))
+}
+
+test "a big day that was kept is told, its price is counted, and it's all copied" {
+  set_time_limit(120s)
+  tab = before_the_concert()
+  play(tab, [("The concert", "Leave the mayor to it")])
+  live_out(tab)
+  expect tab.texts(css(".big-day")) == [sang] and on_first_vow(tab, ".big-day") == [sang]
+  expect tab.has_text(css(".eulogy footer"), "the great carp of the lake, first prize for kumquats")
+  expect on_first_vow(tab, ".unanswered")[0].contains("Dr. Hanh stopped asking")
+  expect not tab.has_text(css(".eulogy"), "asking about her seat")
+
+  tab.click("Copy the eulogy")
+  copied = (tab.copied() else "").split_text("\n\n").list().map(line => Text(line))
+  paragraphs = tab.texts(css(".eulogy p:not(.dateline)"))
+  expect copied.filter(line => paragraphs.has(line)) == paragraphs
+}
+
+test "someone who stopped asking is named, and still gives a tribute" {
+  set_time_limit(120s)
+  tab = before_the_concert()
+  live_out(tab)
+  expect on_first_vow(tab, "p")[0].contains("You never broke it.")
+  expect on_first_vow(tab, ".unanswered")[0]
+    .ends_with("Bi stopped asking about her seat at the concert.")
+  expect on_first_vow(tab, "figcaption").has("Bi, on her seat at the concert")
+}
+
+test "a big day on which the vow was broken is told, though the stake was made anew" {
+  set_time_limit(120s)
+  tab = before_the_concert()
+  play(tab, [("The concert", "Stay for the cup")])
+  win_bi_back(tab)
+  live_out(tab)
+  expect on_first_vow(tab, ".big-day") == [
+    "In your second autumn, you stayed to be given a cup for kumquats, and Bi's solo got no further "
+      + "than the empty chair.",
+  ]
+  expect not tab.has_text(css(".eulogy footer"), "kumquats")
+}
+
+test "a stake that came good and then fell has its big day told, and no tribute" {
+  set_time_limit(120s)
+  tab = before_the_concert()
+  play(tab, [("The concert", "Leave the mayor to it")])
+  while tab.texts(css(".dateline"))[0].cut_text(" · ").0 != "Your third winter" {
+    go_elsewhere(tab)
+    go_on(tab)
+  }
+
+  expect tab.count(css(".conflict")) == 1
+  expect tab.has_text(css(`[data-breaks="0"]`), "Bi's seat at the concert (which has come good)")
+  go_elsewhere(tab, must_break: true)
+  expect tab.count(css(".vow-0 .is-lit")) == 0
+  go_on(tab)
+
+  live_out(tab, wanted: ":not(:has(.vow-0))")
+  lament = on_first_vow(tab, "p")[1]
+  expect lament.starts_with("It had once held up ") and lament.contains("Bi's seat at the concert")
+  expect on_first_vow(tab, ".big-day") == [sang]
+  expect not on_first_vow(tab, "figcaption").has("Bi, on her seat at the concert")
 }

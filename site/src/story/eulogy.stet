@@ -1,15 +1,27 @@
 // What the lane says about you afterwards.
+import ../rules/asking { never_answered }
 import ../rules/legacy { Legacy, legacy_of }
 import ../rules/life { Life, Plan, by_house, relies }
 import ../rules/neighbors { Neighbor }
 import ../rules/occasion { Stake }
 import ../rules/vows { Deed, Vow }
+import ./big_days { big_day_of }
 import ./calendar
 import ./hopes { hope_of, subject_of, tribute_for }
 import ./phrases { listed }
 
 pub data Tribute { key speaker: Neighbor, subject: Text, words: Text }
-pub data Passage { vow: Vow, paragraphs: List<Text>, tributes: List<Tribute> }
+
+// `big_days` has a sentence for each that you went to, and `unanswered` one for each stake whose
+// maker stopped asking.
+pub data Passage {
+  vow: Vow,
+  paragraphs: List<Text>,
+  big_days: List<Text>,
+  unanswered: List<Text>,
+  tributes: List<Tribute>,
+}
+
 pub data Eulogy { title: Text, opening: Text, passages: List<Passage>, closing: List<Text> }
 
 pub fn eulogy_for(name: Str, life: Life) -> Eulogy {
@@ -106,7 +118,33 @@ fn passage(life: Life, vow: Vow) -> Passage {
   var paragraphs: List<Text> = ["{record(life, vow)} {what_stood(standing, lost)}"]
   if not lost.is_empty() { paragraphs.push(what_fell(lost)) }
 
-  Passage { vow, paragraphs, tributes: tributes(standing) }
+  Passage {
+    vow,
+    paragraphs,
+    big_days: big_days_told(life, vow),
+    unanswered: never_answered(life, vow).map(stopped_asking),
+    tributes: tributes(standing),
+  }
+}
+
+fn big_days_told(life: Life, vow: Vow) -> List<Text> {
+  var told = List<Text>()
+  for index, day in life.days {
+    if day.occasion.stake is some(stake) and stake.vow == vow {
+      told.push(remembrance(stake, index, is_kept: day.keeps(vow)))
+    }
+  }
+
+  told
+}
+
+fn remembrance(stake: Stake, day: Size, is_kept: Bool) -> Text {
+  way = if is_kept { big_day_of(stake).keeping } else { big_day_of(stake).breaking }
+  "In {calendar.date_of(day)}, {way.remembered}"
+}
+
+fn stopped_asking(stake: Stake) -> Text {
+  "{stake.neighbor.called} stopped asking about {subject_of(stake)}."
 }
 
 fn tributes(standing: [Plan]) -> List<Tribute> {
@@ -181,7 +219,8 @@ pub fn Eulogy.written_out(self) -> Text {
   var paragraphs: List<Text> = [@title, @opening]
   for part in @passages {
     paragraphs.push("“{part.vow.sworn()}.”")
-    paragraphs += part.paragraphs
+    paragraphs += part.paragraphs + part.big_days
+    if not part.unanswered.is_empty() { paragraphs.push(part.unanswered.join(" ")) }
     paragraphs += part.tributes.map(it => "{it.speaker.called}, on {it.subject}: “{it.words}”")
   }
 
