@@ -2,11 +2,13 @@
 import json
 import random
 import test_tabs { BrowserTab, css }
-import ./bystander { Lantern, Sight, Tally }
+import ./bystander { Asker, Attended, Lantern, Sight, Tally, askers }
 import ./player { open_life }
 import ./rules/life { Plan }
 import ./rules/neighbors { Neighbor }
+import ./rules/occasion { Stake }
 import ./rules/vows { Circumstance, Deed, Vow }
+import ./story/big_days { BigDay, big_day_of }
 import ./story/hopes { Hope, hope_of, tribute_for }
 import ./story/phrases { listed }
 import ./story/readings { reading_of }
@@ -27,6 +29,7 @@ fn drawn_in(tab: BrowserTab, selector: Str) -> List<Neighbor> {
 fn read_scene(tab: BrowserTab) -> Sight {
   title = only_text(tab, "h2")
   Sight {
+    day: tab.count(css(".bead")),
     title,
     dateline: only_text(tab, ".dateline"),
     witnesses: named_in(only_text(tab, ".witnesses")),
@@ -45,7 +48,7 @@ fn check_banner(tab: BrowserTab, sight: Sight, tallies: [Tally]) {
 }
 
 fn warning_for(tally: Tally) -> Text {
-  names = tally.names(tally.standing())
+  names = tally.marked_names(" (which has come good)")
   if names.is_empty() { return "Nobody is counting on it just now." }
   "Disturbs {names.size.with_noun("plan", "plans")}: {listed(names)}."
 }
@@ -77,6 +80,52 @@ fn enter(tab: BrowserTab, index: Int, tallies: [Tally]) {
 
   tested = tallies.first_where(tally => sight.ways.any(way => tally.is_broken_by(way, sight)))
   expect trial == (tested.map(tally => "Tests {tally.vow.sworn()}") else "No vow binds you here.")
+}
+
+fn big_day_words(tally: Tally, maker: Neighbor) -> BigDay {
+  big_day_of(Stake { neighbor: maker, vow: tally.vow })
+}
+
+// The last doors are the askers'.
+fn check_pleas(tab: BrowserTab, asking: [Asker], tallies: [Tally]) {
+  titles = asking.map(((position, maker)) => big_day_words(tallies[position], maker).title)
+  expect tab.texts(css(".invitation.is-asking strong")) == titles
+  expect tab.count(css(".invitation.is-asking ~ .invitation:not(.is-asking)")) == 0
+  expect tab.count(css(".beckoning.is-asking")) == asking.size
+  expect tab.texts(css(".plea")) == asking.map(((position, maker)) => {
+    is_last = tallies[position].times_passed(maker) == 1
+    "{maker.called} is asking about {tallies[position].subject(maker)}."
+      + if is_last { " This is the last time of asking." } else { "" }
+  })
+}
+
+// Notes whose door you took and whose you passed, and checks what the news says of them.
+fn settle_askers(
+  tab: BrowserTab,
+  asking: [Asker],
+  way: Deed?,
+  sight: Sight,
+  edit tallies: [Tally],
+) {
+  var good = List<Text>(), stopped = List<Text>()
+  for (position, maker) in asking {
+    edit tally = tallies[position]
+    if sight.title == big_day_words(tally, maker).title {
+      was_kept = tally.is_kept_by(way, sight)
+      expect sight.witnesses.has(maker) and was_kept != tally.is_broken_by(way, sight)
+      tally.big_days.push(Attended { maker, sight, was_kept })
+      if was_kept {
+        good.push("{maker.called}'s stake has come good: {tally.subject(maker)}.")
+      }
+    } else {
+      tally.pass_over(maker)
+      if tally.times_passed(maker) < 2 { continue }
+      standing = if tally.is_broken_by(way, sight) { "" } else { " The plan still stands." }
+      stopped.push("{maker.called} has stopped asking about {tally.subject(maker)}.{standing}")
+    }
+  }
+
+  expect tab.texts(css(".came-good")) == good and tab.texts(css(".stopped-asking")) == stopped
 }
 
 fn as_plan(vow: Vow, plan: Lantern) -> Plan {
@@ -124,7 +173,9 @@ fn are_labeled(tab: BrowserTab, selector: Str, labels: [Text]) -> Bool {
 fn check_cords(tab: BrowserTab, tallies: [Tally]) {
   for position, tally in tallies {
     lantern = ".cord.vow-{position} .lantern"
-    expect are_labeled(tab, "{lantern}.is-lit", tally.names(tally.standing()))
+    expect are_labeled(tab, "{lantern}.is-lit", tally.marked_names(" (come good)"))
+    stars = tally.marked_names(" (come good)").filter(name => name.ends_with(")"))
+    expect are_labeled(tab, "{lantern}.is-lit:has(.star)", stars)
     dark = tally.names(tally.lost()).map(name => "{name} (disturbed)")
     expect are_labeled(tab, "{lantern}:not(.is-lit)", dark)
 
@@ -146,7 +197,8 @@ fn check_account(tab: BrowserTab, position: Int, tally: Tally) {
   expect tab.texts(css(".accounts li:not(.broken) small"))
     == tally.standing().map(((maker, depth)) => {
       sight = tally.seen_by(maker)[if depth == :habit { 0 } else { 1 }]
-      "Saw it kept in {sight.date()} ({sight.title})."
+      good = tally.good_in((maker, depth)).map(it => " Came good in {it.date()} ({it.title}).")
+      "Saw it kept in {sight.date()} ({sight.title}).{good else ""}"
     })
 
   tab.click("Close")
@@ -182,7 +234,7 @@ fn check_passage(tab: BrowserTab, position: Int, tally: Tally) {
   passage = ".eulogy section:nth-of-type({position + 1})"
   expect only_text(tab, "{passage} h3") == tally.vow.sworn()
 
-  paragraphs = tab.texts(css("{passage} p"))
+  paragraphs = tab.texts(css("{passage} p:not(.big-day, .unanswered)"))
   expect paragraphs[0] == expected_record(tally)
   expect paragraphs.size == if tally.lost().is_empty() { 1 } else { 2 }
   if paragraphs.get(1) is some(lament) {
@@ -194,6 +246,19 @@ fn check_passage(tab: BrowserTab, position: Int, tally: Tally) {
   expect drawn_in(tab, passage) == stakes.map(plan => plan.0)
   expect tab.texts(css("{passage} blockquote"))
     == stakes.map(plan => tribute_for(as_plan(tally.vow, plan)).replace("\n", " "))
+}
+
+fn check_big_days_told(tab: BrowserTab, position: Int, tally: Tally) {
+  passage = ".eulogy section:nth-of-type({position + 1})"
+  expect tab.texts(css("{passage} .big-day")) == tally.big_days.map(it => {
+    words = big_day_words(tally, it.maker)
+    way = if it.was_kept { words.keeping } else { words.breaking }
+    "In {it.sight.date()}, {way.remembered.replace("\n", " ")}"
+  })
+
+  ignored = Neighbor.all.filter(it => tally.stopped_asking.has(it) and not tally.went_to(it))
+  expect tab.texts(css("{passage} .unanswered")).join("")
+    == ignored.map(it => "{it.called} stopped asking about {tally.subject(it)}.").join(" ")
 }
 
 // A cross for the vow that was broken, or else a dot for the first that was kept.
@@ -238,6 +303,9 @@ fn live_and_check(vows: List<Vow>, seed: Int) {
   var tallies = vows.map(vow => Tally { vow }), rng = random.new(seed), prices = List<Text>()
   for day in 0..16 {
     doors = tab.count(css(".invitation"))
+    is_forced = day == 15 or tab.count(css(".conflict")) == 1
+    asking = if is_forced { List<Asker>() } else { askers(tallies) }
+    check_pleas(tab, asking, tallies)
     if doors > 0 { enter(tab, rng.below(doors), tallies) }
 
     sight = read_scene(tab)
@@ -258,6 +326,7 @@ fn live_and_check(vows: List<Vow>, seed: Int) {
     tab.click(css(choice))
     check_bead(tab, day, sight.ways[chosen], sight, tallies)
     check_news(tab, sight.ways[chosen], sight, tallies)
+    settle_askers(tab, asking, sight.ways[chosen], sight, edit tallies)
     for edit tally in tallies { tally.note(sight.ways[chosen], sight) }
     check_cords(tab, tallies)
     tab.click(css(".onward button"))
@@ -266,6 +335,7 @@ fn live_and_check(vows: List<Vow>, seed: Int) {
   check_opening_and_prices(tab, tallies, prices)
   for position, tally in tallies {
     check_passage(tab, position, tally)
+    check_big_days_told(tab, position, tally)
     check_account(tab, position, tally)
   }
 }
