@@ -7,7 +7,13 @@ import ./story/hopes { expected_name }
 
 // A scene as the page words it, with the deed that each of its choices reads as. `day` counts the
 // seasons before it.
-pub data Sight { day: Int, title: Text, dateline: Text, witnesses: List<Neighbor>, ways: List<Deed?> }
+pub data Sight {
+  day: Int,
+  title: Text,
+  dateline: Text,
+  witnesses: List<Neighbor>,
+  ways: List<Deed?>,
+}
 
 // As in "your second winter".
 pub fn Sight.date(self) -> Text { @dateline.cut_text(" · ").0.lower_ascii() }
@@ -17,8 +23,8 @@ pub type Lantern = (Neighbor, Depth)
 pub data Attended { maker: Neighbor, sight: Sight, was_kept: Bool }
 
 // What there is to remember of one vow. `kept_since_break` has the scenes in which it was kept
-// since it was last broken, and `fallen` has every plan that a break has disturbed. `passed` names a
-// neighbor for each time that their present stake was passed over.
+// since it was last broken, and `fallen` has every plan that a break has disturbed. `passed` names
+// a neighbor for each time that their present stake was passed over.
 pub data Tally {
   vow: Vow,
   kept_since_break: List<Sight> = [],

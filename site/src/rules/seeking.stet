@@ -33,6 +33,8 @@ fn least_harm(life: Life, occasion: Occasion) -> Size {
 // A scene in every setting that a vow could tell apart. The cast and the onlooker are in all of
 // them.
 pub fn stagings(scene: Scene, onlooker: Neighbor) -> List<Occasion> {
+  claim every occasion in result { occasion.stake is none }
+
   var found = List<Occasion>()
   for hour in Hour.all {
     for is_raining in [false, true] {

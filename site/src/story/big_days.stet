@@ -15,6 +15,11 @@ pub data Way { label: Text, outcome: Text, remembered: Text }
 pub data BigDay { title: Text, text: Text, price: Text, keeping: Way, breaking: Way }
 
 pub fn scene_for(stake: Stake) -> Scene {
+  // You can keep the vow at a price, or break it, and neither way touches another vow.
+  claim result.cast == [stake.neighbor] and result.choices.size == 2
+  claim result.choices[0].deed is none and result.choices[0].price is not none
+  claim result.choices[1].deed == stake.vow.deed
+
   BigDay { title, text, price, keeping, breaking } = big_day_of(stake)
   Scene {
     title,

@@ -1,7 +1,7 @@
 // What the lane says about you afterwards.
 import ../rules/asking { never_answered }
 import ../rules/legacy { Legacy, legacy_of }
-import ../rules/life { Life, Plan, by_house, relies }
+import ../rules/life { Day, Life, Plan, by_house, relies }
 import ../rules/neighbors { Neighbor }
 import ../rules/occasion { Stake }
 import ../rules/vows { Deed, Vow }
@@ -32,6 +32,8 @@ pub fn eulogy_for(name: Str, life: Life) -> Eulogy {
       and names_every_plan(told, life)
       and lists_just(told, legacy_of(life, vow))
       and has_due_tributes(told, life)
+      and tells_big_days(told.big_days, life.days, vow)
+      and told.unanswered == never_answered(life, vow).map(stopped_asking)
   }
 
   Eulogy {
@@ -92,6 +94,17 @@ spec fn is_about(spoken: Tribute, plan: Plan) -> Bool {
   spoken.speaker == plan.neighbor and spoken.words == tribute_for(plan)
 }
 
+// Each of the vow's big days has the sentence for what you did then, in order, and there's no
+// other.
+spec fn tells_big_days(told: [Text], days: [Day], vow: Vow) -> Bool {
+  told.size == days.count(day => day.occasion.stake?.vow == vow) and every index, day in days {
+    if day.occasion.stake is some(stake) and stake.vow == vow {
+      place = days[..index].count(earlier => earlier.occasion.stake?.vow == vow)
+      told.get(place) == remembrance(stake, index, is_kept: day.keeps(vow))
+    }
+  }
+}
+
 table manner_of_going(deed: Deed) -> Str {
   :hurry       => "and you took your time about it"
   :refuse_tea  => "having first finished your cup"
@@ -112,6 +125,8 @@ fn passage(life: Life, vow: Vow) -> Passage {
   claim names_every_plan(result, life)
   claim lists_just(result, legacy_of(life, vow))
   claim has_due_tributes(result, life)
+  claim tells_big_days(result.big_days, life.days, vow)
+  claim result.unanswered == never_answered(life, vow).map(stopped_asking)
 
   Legacy { standing, lost } = legacy_of(life, vow)
 
@@ -128,8 +143,12 @@ fn passage(life: Life, vow: Vow) -> Passage {
 }
 
 fn big_days_told(life: Life, vow: Vow) -> List<Text> {
+  claim tells_big_days(result, life.days, vow)
+
   var told = List<Text>()
   for index, day in life.days {
+    invariant tells_big_days(told, life.days[..index], vow)
+
     if day.occasion.stake is some(stake) and stake.vow == vow {
       told.push(remembrance(stake, index, is_kept: day.keeps(vow)))
     }

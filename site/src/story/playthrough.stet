@@ -5,7 +5,7 @@ import ../rules/life { Day, Life }
 import ../rules/occasion { Occasion, Stake }
 import ../rules/vows { Vows }
 import ./calendar
-import ./storyteller
+import ./storyteller { is_big_day_of, may_be_offered }
 
 pub type Stage =
   | wandering(List<Occasion>)
@@ -32,6 +32,23 @@ pub type Playthrough {
     :reflecting(day) => @life.days.last() == day and @life.days.size <= calendar.days_in_a_life
     :mourned => @life.days.size == calendar.days_in_a_life
   }
+  // A big day is offered only for a stake that stands at that moment.
+  claim match @stage {
+    :wandering(offers) => every offer in offers { may_be_offered(offer, @life) }
+    :deciding(occasion, _) => may_be_offered(occasion, @life)
+    else => true
+  }
+  // A day only counts as a stake's big day if that's the scene that was played.
+  claim every day in @life.days {
+    if day.occasion.stake is some(stake) { is_big_day_of(day.occasion, stake) }
+  }
+  // A big day is played once in a life at most.
+  claim every later in 0..@life.days.size {
+    every earlier in 0..later {
+      stake = @life.days[earlier].occasion.stake
+      stake is none or stake != @life.days[later].occasion.stake
+    }
+  }
 
 // If asking doesn't start among the steps, it starts after them.
 pub fn Playthrough.new(take vows: Vows, seed: Int, steps: [Step] = []) -> Playthrough {
@@ -49,9 +66,12 @@ pub fn Playthrough.new(take vows: Vows, seed: Int, steps: [Step] = []) -> Playth
 pub fn Playthrough.advance(edit self, step: Step) {
   claim @life.vows == old @life.vows
 
-  // A door leads to the scene that it offered.
+  // A door leads to the scene that it offered, and passes over just the other stakes that had
+  // doors.
   claim if (old @stage, step) is (:wandering(offers), :visit(index)) and index < offers.size {
-    @stage is :deciding(entered, _) and entered == offers[index]
+    @stage is :deciding(entered, passed_over) and entered == offers[index] and every stake: Stake {
+      passed_over.has(stake) == (entered.stake != stake and offers.any(it => it.stake == stake))
+    }
   }
 
   // The day that's lived is the scene that you were shown and the choice that you made. No other
@@ -62,6 +82,11 @@ pub fn Playthrough.advance(edit self, step: Step) {
     @life.days == old @life.days + [lived] and @stage == :reflecting(lived)
   } else {
     identical(@life, old @life)
+  }
+
+  // Passing someone over disturbs no plan. Only doing the deed that it rested on does.
+  claim every i, plan in old @life.plans {
+    @life.plans[i] == plan or (@stage is :reflecting(day) and day.choice.deed == plan.vow.deed)
   }
 
   // Nobody is stuck on a day's news, and the news of the sixteenth leads to the eulogy.

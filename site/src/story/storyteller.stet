@@ -1,6 +1,6 @@
 // Decides what can happen next in a life. The same life and seed always give the same answer.
 import random { Rng }
-import ../rules/asking { who_asks }
+import ../rules/asking { awaits_its_day, who_asks }
 import ../rules/life { Life, next_depth }
 import ../rules/neighbors { Neighbor }
 import ../rules/occasion { Occasion, Scene, Stake }
@@ -18,6 +18,8 @@ const days_to_settle_in = 3
 // The occasions that you can choose among today. A conflict or the flood comes alone. Big days come
 // after the usual doors and are drawn after them, so those are the same whoever is asking.
 pub fn offers(life: Life, seed: Int, has_big_days: Bool) -> List<Occasion> {
+  claim every offer in result { may_be_offered(offer, life) }
+
   today = life.days.size
   if calendar.is_flood_day(today) { return [worst_flood(life)] }
 
@@ -36,6 +38,20 @@ pub fn offers(life: Life, seed: Int, has_big_days: Bool) -> List<Occasion> {
   doors
 }
 
+// A big day is only for a stake that stands, and hasn't had one.
+pub spec fn may_be_offered(occasion: Occasion, life: Life) -> Bool {
+  if occasion.stake is some(stake) {
+    awaits_its_day(life, stake) and is_big_day_of(occasion, stake)
+  }
+}
+
+// It's the scene that was written for that stake, the maker is there, and the vow binds you.
+pub spec fn is_big_day_of(occasion: Occasion, stake: Stake) -> Bool {
+  occasion.scene == big_days.scene_for(stake)
+    and occasion.setting.present.has(stake.neighbor)
+    and stake.vow.when.holds_in(occasion.setting)
+}
+
 fn unplayed_scenes(life: Life) -> List<Scene> {
   scenes = if life.days.size < days_to_settle_in { library.temptations } else { library.scenes }
   scenes.filter(scene => life.days.all(day => day.occasion.scene.title != scene.title))
@@ -43,6 +59,8 @@ fn unplayed_scenes(life: Life) -> List<Scene> {
 
 // The river rises when the most vows are in force, and on a wet night if that makes no difference.
 fn worst_flood(life: Life) -> Occasion {
+  claim result.stake is none
+
   candidates = stagings(flood.scene(life.vows), :quang)
   candidates.max_by(it => severity(it, life.vows)) else panic("the flood has no stagings")
 }
@@ -54,6 +72,8 @@ fn severity(occasion: Occasion, vows: [Vow]) -> (Size, Bool, Int, Bool) {
 }
 
 fn seek_conflict(life: Life, scenes: [Scene], edit rng: Rng) -> Occasion? {
+  claim result?.stake is none
+
   onlooker = any_neighbor(edit rng)
   var candidates = scenes.flat_map(scene => stagings(scene, onlooker))
   rng.shuffle(edit candidates)
@@ -63,6 +83,8 @@ fn seek_conflict(life: Life, scenes: [Scene], edit rng: Rng) -> Occasion? {
 // A scene for each vow, each at a different door. The first is sure to test its vow. The others may
 // fall outside their vows' circumstances, and leave you free.
 fn invitations(life: Life, scenes: [Scene], edit rng: Rng) -> List<Occasion> {
+  claim every offer in result { offer.stake is none }
+
   var vows: List<Vow> = copy life.vows
   rng.shuffle(edit vows)
 
@@ -80,6 +102,8 @@ fn invitations(life: Life, scenes: [Scene], edit rng: Rng) -> List<Occasion> {
 }
 
 fn big_day(stake: Stake, life: Life, edit rng: Rng) -> Occasion {
+  claim result.stake == stake and is_big_day_of(result, stake)
+
   scene = big_days.scene_for(stake)
   Occasion { scene, setting: setting_for(scene, stake.vow, life, edit rng, must_bind: true), stake }
 }
