@@ -68,7 +68,7 @@ const sightlines: List<(Text, Neighbor, Text)> = [
   ("The long way home", :lan, "You find Auntie Lan"),
   ("The long way home", :duc, "Duc pulls up"),
   ("The new bell", :lan, "halfway over the road on your arm"),
-  ("The Clockmakers' Guild", :quang, "Mr. Quang stands behind them"),
+  ("The Clockmakers' Guild", :quang, "He stands behind them"),
   ("The wedding order", :mai, "Mai is at your heels with the herbs"),
   ("The examiner", :duc, "Duc drops the flag"),
   ("The tape", :hanh, "She has fallen into step with you"),
@@ -82,13 +82,13 @@ const sightlines: List<(Text, Neighbor, Text)> = [
   ("The share-out", :lan, "She turns to you, and asks"),
   ("The dropped screw", :quang, "he lays his hands on the bench, and asks you"),
   ("The man from the bank", :mai, "Mai stands with her back against it"),
-  ("The hearing", :duc, "Duc stands by in a borrowed tie"),
+  ("The hearing", :duc, "He stands by in a borrowed tie"),
   ("The tonic", :hanh, "Dr. Hanh is on the step with her tray"),
   ("The packed bag", :bi, "she looks straight up at you"),
   ("The two brothers", :lan, "Auntie Lan is holding down the tablecloth"),
   ("The crucible", :quang, "he is watching your mouth"),
-  ("The forty pilgrims", :mai, "Mai is getting through it by watching your face"),
-  ("Fractions", :duc, "Duc is across the bench from you"),
+  ("The forty pilgrims", :mai, "She is getting through it by watching your face"),
+  ("Fractions", :duc, "He is across the bench from you"),
   ("The old porter", :hanh, "Dr. Hanh has his other wrist"),
   ("The ruler", :bi, "Bi is wedged behind your door"),
   ("The publisher", :lan, "Auntie Lan is an arm"),

@@ -52,9 +52,10 @@ pub fn big_day_of(neighbor: Neighbor) -> BigDay {
       keeping: Way {
         label: "Lay it face down, and go",
         outcome: """
-          He shuffles it in without looking. Across the lane you unwind the gauze, and count three
-          drops. The first thing that Mr. Quang sees is you, and the second is ninety clocks,
-          striking. “That one's fast,” he says, and weeps out the drops, and you do them again.
+          Your opponent shuffles it in without looking. Across the lane you unwind the gauze, and
+          count three drops. The first thing that Mr. Quang sees is you, and the second is ninety
+          clocks, striking. “That one's fast,” he says, and weeps out the drops, and you do them
+          again.
           """,
         remembered: """
           you threw in the best hand of your life to do the drops on the hour, and Mr. Quang looked
@@ -184,15 +185,15 @@ pub fn big_day_of(neighbor: Neighbor) -> BigDay {
       text: """
         The solo comes first, on the hour, in the school yard. Bi has one eye at the gap in the
         curtain, and her sandal on a chair in the front row. She can do it if she sings it to you.
-        If not, it will be in front of three hundred people, and she won't try again. You are next
-        door at the flower show, where your kumquat has won, after nine years of coming second.
+        Without you she will dry up in front of three hundred people, and never try again. You are
+        next door at the flower show, where your kumquat has won, after nine years of coming second.
         Winners must be present. The mayor is still speaking.
         """,
       price: "first prize for kumquats",
       keeping: Way {
         label: "Leave the mayor to it",
         outcome: """
-          The cup goes to the usual man. You are moving the sandal as the curtain opens. She starts
+          The cup goes to the usual man. You are moving the sandal as the curtain opens. Bi starts
           in a voice like a gnat's, finds you, and lets out a note that lifts the pigeons off the
           roof. She has put her name down for the next one before they stop clapping.
           """,

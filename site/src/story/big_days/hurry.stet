@@ -7,8 +7,8 @@ pub fn big_day_of(neighbor: Neighbor) -> BigDay {
     :lan => BigDay {
       title: "The new bell",
       text: """
-        The pagoda has a new bell, with her sister's name on it, and every scooter in the city has
-        come to hear. Auntie Lan is halfway over the road on your arm, with her eyes shut. One
+        The pagoda has a new bell, with the name of Auntie Lan's sister on it, and every scooter in
+        the city has come to hear. She is halfway over the road on your arm, with her eyes shut. One
         fright now and she will never leave the curb again. On the far side, a junk cart is pulling
         away with the sewing machine that you did your homework under.
         """,
@@ -42,10 +42,9 @@ pub fn big_day_of(neighbor: Neighbor) -> BigDay {
       title: "The Clockmakers' Guild",
       text: """
         Three men from the Guild have come to time the great pendulum against your walk, from the
-        pump to the pole. A clock gets one trial, and this is the only one he will ever make. Mr.
-        Quang stands behind them, not breathing. You are ten steps in when your telephone starts,
-        upstairs. It can only be your brother, who calls once in ten years and lets it ring eight
-        times.
+        pump to the pole. A clock gets one trial, and Mr. Quang will never make another. He stands
+        behind them, not breathing. You are ten steps in when your telephone starts, upstairs. It
+        can only be your brother, who calls once in ten years and lets it ring eight times.
         """,
       price: "a call from your brother",
       keeping: Way {
@@ -203,8 +202,8 @@ pub fn big_day_of(neighbor: Neighbor) -> BigDay {
           already opened her book.
           """,
         remembered: """
-          you ran down a pickpocket with Bi keeping level, and the headmistress put an end to her
-          walking to school with you.
+          you ran down a pickpocket with Bi keeping level, and the headmistress had a word with her
+          mother.
           """,
       },
     }

@@ -112,7 +112,7 @@ pub fn big_day_of(neighbor: Neighbor) -> BigDay {
       title: "The hearing",
       text: """
         The magistrate has come to see the garage for herself. A record is reviewed once, and if
-        this fails he is a thief on paper for life. Duc stands by in a borrowed tie. She asks, for
+        this fails Duc is a thief on paper for life. He stands by in a borrowed tie. She asks, for
         form's sake, if his witness has ever been in trouble. You once did a week in jail for
         setting free a general's ducks. You are about to be made a ward elder, for a spotless life,
         and have tried on the sash.

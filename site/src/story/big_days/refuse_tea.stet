@@ -7,11 +7,11 @@ pub fn big_day_of(neighbor: Neighbor) -> BigDay {
     :lan => BigDay {
       title: "The buyer",
       text: """
-        The buyer from the Grand Hotel will put money into the blend if he sees one person finish a
-        cup. Otherwise her savings are forty jars of something black. This batch has smoked plum in
-        it, and has taken the pattern off the spoon. Auntie Lan holds it out. You have just had your
-        teeth done, as white as a film star's, and have been smiling at shop windows all the way
-        here.
+        The buyer from the Grand Hotel will put money into Auntie Lan's blend if he sees one person
+        finish a cup. Otherwise her savings are forty jars of something black. This batch has smoked
+        plum in it, and has taken the pattern off the spoon. Auntie Lan holds it out. You have just
+        had your teeth done, as white as a film star's, and have been smiling at shop windows all
+        the way here.
         """,
       price: "a film star's teeth",
       keeping: Way {
@@ -41,10 +41,11 @@ pub fn big_day_of(neighbor: Neighbor) -> BigDay {
     :quang => BigDay {
       title: "The son's van",
       text: """
-        His son has come with a van and a form, to see this company that his father is supposed to
-        have. If there isn't any, it's the home. So Mr. Quang offers you the long ceremony, with
-        seven infusions, and the lid rattles in his hand. At the curb is your oldest friend, passing
-        through on the way to the mountains, with a sidecar and a spare pair of goggles.
+        Mr. Quang's son has come with a van and a form, to see this company that his father is
+        supposed to have. If there isn't any, it's the home. So Mr. Quang offers you the long
+        ceremony, with seven infusions, and the lid rattles in his hand. At the curb is your oldest
+        friend, passing through on the way to the mountains, with a sidecar and a spare pair of
+        goggles.
         """,
       price: "a week in the mountains by sidecar",
       keeping: Way {
@@ -142,10 +143,10 @@ pub fn big_day_of(neighbor: Neighbor) -> BigDay {
     :hanh => BigDay {
       title: "The auditor",
       text: """
-        An auditor wants to know why the clinic uses half the pills that it did. He thinks that
-        she's neglecting people, and he can close her down. Dr. Hanh opens the waiting room door to
-        show him the treatment, and nineteen lonely people unscrew nineteen flasks. The cinema is
-        showing, just once, the film in which you were an extra at twenty. You have never seen it.
+        An auditor wants to know why the clinic uses half the pills that it did. He suspects
+        neglect, and he can close it down. Dr. Hanh opens the waiting room door to show him the
+        treatment, and nineteen lonely people unscrew nineteen flasks. The cinema is showing, just
+        once, the film in which you were an extra at twenty. You have never seen it.
         """,
       price: "four seconds of yourself at twenty",
       keeping: Way {

@@ -77,11 +77,11 @@ pub fn big_day_of(neighbor: Neighbor) -> BigDay {
     :mai => BigDay {
       title: "The forty pilgrims",
       text: """
-        It is the last hour of the bet, and forty pilgrims have come in at once. If she shouts now,
-        she says, then she is her mother and there's no help for it. Mai is getting through it by
-        watching your face. Someone snaps his fingers at you for a spoon. It is the manager who
-        sacked you after thirty years, and he doesn't know you. You have had the speech ready ever
-        since, and it isn't a quiet one.
+        It is the last hour of Mai's bet with her daughter, and forty pilgrims have come in at once.
+        If she shouts now, she says, then she has turned into her own mother, and there's no help
+        for it. She is getting through it by watching your face. Someone snaps his fingers at you
+        for a spoon. It is the manager who sacked you after thirty years, and he doesn't know you.
+        You have had the speech ready ever since, and it isn't a quiet one.
         """,
       price: "the last word with your old manager",
       keeping: Way {
@@ -112,7 +112,7 @@ pub fn big_day_of(neighbor: Neighbor) -> BigDay {
     :duc => BigDay {
       title: "Fractions",
       text: """
-        He has one try left at the school certificate, and it all hangs on fractions. Duc is across
+        Duc has one try left at the school certificate, and it all hangs on fractions. He is across
         the bench from you with a gasket cut in eight, and for the first time in his life something
         is about to go in. One loud noise and it will be gone. Over the road they are auctioning the
         ferryman's things, and his blue rowing boat is going for the price of a hat. You have the
@@ -139,8 +139,8 @@ pub fn big_day_of(neighbor: Neighbor) -> BigDay {
           gasket.
           """,
         remembered: """
-          you shouted a bid over Duc's head and got your boat, and he never did find out what the
-          eight pieces were for.
+          you shouted a bid over Duc's head and got your boat, and he lost hold of fractions just as
+          he had them.
           """,
       },
     }
