@@ -1,5 +1,5 @@
 // No change may rewrite a saved life's past. A life is replayed from its steps, so these tests pin
-// what a few hundred saved lives come to. If one fails, mend the change and not the fingerprint.
+// what many saved lives come to. If one fails, mend the change and not the fingerprint.
 import codec
 import random
 import sha256
@@ -8,10 +8,10 @@ import ./playthrough { Playthrough, Step, random_vows }
 
 // The steps of sixteen seasons, picked without looking at the story. Where the door or the way
 // that's picked isn't there, that step does nothing, and the next takes the first.
-fn blind_steps(seed: Int, doors: Size) -> List<Step> {
+fn blind_steps(seed: Int, doors: Size, usual_way: Size = 0) -> List<Step> {
   var rng = random.new(seed), steps = List<Step>()
   for _ in 0..16 {
-    way = if rng.chance(0.7) { 0 } else { rng.below(3) }
+    way = if rng.chance(0.7) { usual_way } else { rng.below(3) }
     steps += [:visit(rng.below(doors)), :visit(0), :choose(way), :choose(0), :go_on]
   }
 
@@ -42,6 +42,19 @@ test "lives that were saved before there were big days keep their seasons and th
 
   expect lives.all(it => it.stage == :mourned)
   expect fingerprint(lives) == "81febd1d088a063f7dad3f4948a7ca19c0681571ffa325afde664a56f8ee7607"
+}
+
+test "so do lives with big days, and those in which the asking started partway" {
+  set_time_limit(120s)
+  lives = List.filled_by(2000, seed => {
+    var steps = blind_steps(seed, 5, usual_way: seed / 2 % 2)
+    steps.insert(if seed % 2 == 0 { 0 } else { seed % 80 }, :start_asking)
+    Playthrough(random_vows(seed), seed, steps: steps)
+  })
+
+  played = lives.flat_map(it => it.life.days.filter(day => day.occasion.stake is not none))
+  expect Set.of(played.map(day => day.choice.label)).size == 72
+  expect fingerprint(lives) == "7fa94bfa0b5c089ad116ed6c9b5763098701e060a1713307cec8ce476c431fcb"
 }
 
 test "wherever an old life was left, it keeps those seasons however it goes on" (
