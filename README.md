@@ -13,6 +13,12 @@ been tried in Chromium.
     stet prove          # proves the claims
     stet release        # writes the site to site/dist
 
+## Open question for the owner
+
+- **May neighbors ask in a season that has only one usual door?** That can happen late in a life
+  that has used up two vows' scenes, and you're then taken straight in. If a stake is due, the game
+  now shows that door and the askers', since only conflicts and the flood were ruled out.
+
 ## How to play
 
 Build three vows from six actions and six circumstances. A life is sixteen seasons. In most of them
@@ -23,15 +29,18 @@ house. Every choice says beforehand which plans it would disturb. The cards unde
 the plans, and when each neighbor saw the vow kept. Your life is saved in the browser as you go,
 and the page asks before it forgets one.
 
+A neighbor who has staked something on a vow comes to ask you to that plan's big day. Their door is
+gold, and their bubble has a question mark. Keep the vow there, and their lantern becomes a star.
+
 ## The rules
 
 The first three are the brief's.
 
-1. **A neighbor relies on a vow only after seeing it kept.** They have to be there, on a day when the
-   vow's circumstance holds and you could have broken it.
+1. **A neighbor relies on a vow only after seeing it kept.** They have to be there, on a day when
+   the vow's circumstance holds and you could have broken it.
 2. **A scene is presented as a conflict only when every available action breaks a vow.**
-3. **Breaking a vow disturbs exactly the plans that depended on it at that moment.** Word gets round,
-   so that includes the plans of neighbors who weren't there.
+3. **Breaking a vow disturbs exactly the plans that depended on it at that moment.** Word gets
+   round, so that includes the plans of neighbors who weren't there.
 4. One sighting makes a habit, and a second makes a stake. After a break, everyone starts again from
    nothing, and can make the same plans anew.
 5. Outside its circumstance, a vow can be neither kept nor broken.
@@ -50,12 +59,15 @@ The first three are the brief's.
 10. **A big day is offered only for a stake that stands at that moment, and is played once in a life
     at most,** even if the stake is made anew.
 11. Taking any other door passes a stake over. Its next door is the last time of asking, and after a
-    second pass the neighbor stops asking. A stake that's made anew starts with no passes.
-    **Passing someone over disturbs no plan.**
+    second pass the neighbor stops asking. A stake that's made anew starts with no passes. **Passing
+    someone over disturbs no plan.** A pass counts even if you break the stake's vow behind the
+    other door.
 12. **A stake comes good only when you keep its vow on its own big day.** It still rests on the vow,
-    and a break disturbs it like any other plan. If it's then made anew, it's an ordinary stake.
+    and a break disturbs it like any other plan. Its star then hangs dark, and if it's made
+    anew, it's an ordinary stake.
 13. Under each vow, the eulogy tells its big days in order, kept or broken. It then says who stopped
-    asking, and about what, unless you went to that big day in the end.
+    asking, and about what, unless you went to that big day in the end. They're named once each, by
+    house, even if the plan fell later.
 
 ### Saved lives
 
@@ -71,12 +83,14 @@ The first three are the brief's.
   flood then has a way that breaks nothing.
 - The scooters flow around you whatever you swore, and bend earlier as plans of any kind pile up.
   Rule 1 is applied to the six neighbors alone.
+- A plan has one story of its upset, even after it has come good. If you break the vow later, Bi
+  sings to an empty chair, and that has to be read as another concert.
 - Vows that aren't sworn yet don't outlast a reload, and nor does the name.
 
 ## What's proved
 
-These hold for any vows and any run of days. The claims are in site/src/rules, and in
-story/playthrough.stet, story/eulogy.stet and app.stet.
+These hold for any vows and any run of days. The claims are in site/src/rules,
+site/src/story and app.stet.
 
 - **Rule 1.** Every plan rests on a vow that you swore. It dates from a day on which its maker was
   present, the vow's circumstance held, and you passed up a way to break it.
@@ -87,6 +101,17 @@ story/playthrough.stet, story/eulogy.stet and app.stet.
 - **Rule 4.** A neighbor has a habit just when they've seen the vow kept since its last break, and a
   stake just when they've seen that twice. Nobody holds the same plan twice at once.
 - **Rule 5.** Outside its circumstance, no choice keeps a vow or breaks it.
+- **Rule 8.** A big day is the scene that was written for its stake, with the maker there and the
+  circumstance holding. One way has a price and does no deed, and the other does the vow's deed.
+- **Rule 9.** `who_asks` picks two stakes at most, of different neighbors, and leaves no other
+  neighbor's due stake out while it has room. Counting the passes, the order, and which seasons give
+  those stakes doors are only tested.
+- **Rule 10.** Every big day that's offered is for a stake that stands then, and hasn't had one. No
+  life has two for the same stake.
+- **Rule 11.** Taking a door passes over just the other stakes that had doors. No step changes a
+  plan unless you do the very deed that its vow is about, so a pass never does.
+- **Rule 12.** A stake has come good just when its vow was kept on its own big day, while that try
+  at it stood.
 - **The steps.** A door leads to the scene that it offered. The day that's lived is that scene with
   the choice that you made, and no other step touches a plan or leaves the scene. Going on from a
   day's news leads to the eulogy just when that day was the sixteenth.
@@ -94,7 +119,10 @@ story/playthrough.stet, story/eulogy.stet and app.stet.
   life, and that nothing else overwrites one, is only tested.
 - **The eulogy.** Each vow has a passage, which names every plan that ever rested on it. One list
   has just those that stand at the end, and another has just those that fell and weren't made again.
-  A neighbor gives a tribute just if their stake still stands.
+  A neighbor gives a tribute just if their stake still stands. Each of the vow's big days has one
+  sentence, in order. Nobody is said to have stopped asking if you went to that big day, or never
+  passed it over. That the sentence has the right date and way, and that just those who were passed
+  over twice are named, are only tested.
 
 The proofs stop at values: none says what the page draws, or what a piece of prose means. They take
 as given when each circumstance holds, which deed each choice is marked with, and which words go
@@ -108,11 +136,14 @@ builder's changes are checked as they're made.
 ## What's only tested
 
 - **What the page shows.** lives.tests plays twelve whole lives, which between them have each action
-  in each circumstance. It holds them to a plain tally in bystander.tests, which goes by the page and
-  the two lists below, and uses none of the game's rules. That covers the doors, the conflict
-  banner, the warnings, the witnesses' names and faces, the news, the lanterns, the knots, the
-  cards, the bar of seasons, and the eulogy's opening, counts, dates, lists, tributes and prices.
-- **That a choice's mark fits its words.** story/readings.tests lists what all 84 choices read as,
+  in each circumstance. It holds them to a plain tally in bystander.tests, which goes by the page
+  and the two lists below, and uses none of the game's rules. That covers the doors, who asks and
+  whether for the last time, the conflict banner, the warnings, the witnesses' names and faces, the
+  news, the lanterns and stars, the knots, the cards, the bar of seasons, and the eulogy's opening,
+  counts, dates, lists, big days, who stopped asking, tributes and prices.
+- **Rule 14.** story/pasts.tests has a fingerprint of the seasons and eulogies of 300 lives, taken
+  before there were big days, and another of 2,000 lives with them.
+- **That a choice's mark fits its words.** story/readings.tests lists what all 156 choices read as,
   so a test fails if one is added, reworded or marked differently. It's one reader's judgment.
 - **That the prose fits its staging.** story/staging.tests quotes the words that put each of a
   scene's cast in sight, and those that say what becomes of each cup of tea. That too is a reader's
@@ -124,16 +155,17 @@ builder's changes are checked as they're made.
   motion, a phone's width, and that a keyboard reaches the tooltips.
 - That no scooter touches the walker, in ten minutes of traffic.
 
-Nothing checks the rest of the prose: that an outcome fits its choice, that a scene suits its hour in
-ways that it doesn't name, or that a plan's story fits its name. Onlookers who aren't in a scene's
-cast are listed and drawn, but its words never mention them.
+Nothing checks the rest of the prose: that an outcome fits its choice, that a scene suits its hour
+in ways that it doesn't name, that a plan's story fits its name, or that a big day's sentence in the
+eulogy fits its outcome. Onlookers who aren't in a scene's cast are listed and drawn, but its words
+never mention them.
 
 ## The code
 
 | In site/src | What's there |
 |-|-|
-| rules/ | Vows, occasions, plans, what rested on each vow, and the search for conflicts |
-| story/ | The scenes, the neighbors' plans in words, the storyteller and the eulogy |
+| rules/ | Vows, occasions, plans, who asks, what rested on each vow, and the search for conflicts |
+| story/ | The scenes, the big days, the neighbors' plans in words, the storyteller and the eulogy |
 | street/ | The picture |
 | panels/ | The screens beside it |
 | game.stet, draft.stet | The saved life, and the vows that are being built |
@@ -141,6 +173,12 @@ cast are listed and drawn, but its words never mention them.
 A saved life is just its vows, a seed and the steps taken, and is replayed through the rules. If
 another tab has changed the life without this one hearing of it, the next click here only catches
 up. A yes to leaving does nothing if the life has changed since the question was asked.
+
+So adding, reordering or recasting a scene would rewrite saved lives, and so would rewording what a
+eulogy quotes. Rule 14 forbids that, and pasts.tests is there to catch it. Make such a change as big
+days were made: the step `start_asking` marks where they begin in a life, and the steps before it
+are replayed the old way. A build from before big days can't read a life that has this step, and
+offers a fresh start.
 
 In the builder, picking another vow's action trades the two. Only the action that a list is left on
 counts, so arrowing through it leaves the other vows alone.
