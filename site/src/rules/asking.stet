@@ -77,7 +77,9 @@ pub fn came_good(life: Life, plan: Plan) -> Size? {
 
   // If you did keep it then, that's never forgotten.
   claim if plan.stake() is some(stake) and played_on(life.days, stake) is some(index) {
-    if plan.stood_on(index) and life.days[index].keeps(plan.vow) { result == index }
+    was_standing =
+      plan.made < index and (plan.disturbed is none or index <= (plan.disturbed else 0))
+    if was_standing and life.days[index].keeps(plan.vow) { result == index }
   }
 
   day = try played_on(life.days, try plan.stake())
