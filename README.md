@@ -15,14 +15,16 @@ been tried in Chromium.
 
 ## Open question for the owner
 
-- **May neighbors ask in a season that has only one usual door?** That can happen late in a life
-  that has used up two vows' scenes, and you're then taken straight in. If a stake is due, the game
-  now shows that door and the askers', since only conflicts and the flood were ruled out.
+- **Should there be a way home from a conflict?** You asked for one in every scene but the flood.
+  But the brief says that a scene is a conflict only when every available action breaks a vow, and
+  going home breaks none. So the brief's rule was kept, and a conflict has no way home. To give it
+  one, either that rule has to leave going home out, or those scenes have to stop being conflicts.
 
 ## How to play
 
 Build three vows from six actions and six circumstances. A life is sixteen seasons. In most of them
-you choose whose door to go to, and then what to do there.
+you choose whose door to go to, and then what to do there. If you'd sooner lose the season than pay
+the price or break your word, you can turn round and go home.
 
 Each vow is a cord over the lane, and each plan that rests on it is a lantern above its maker's
 house. Every choice says beforehand which plans it would disturb. The cards under the picture list
@@ -55,25 +57,40 @@ The first three are the brief's.
 9. A stake is due from the season after it's made, while it stands, its big day hasn't been played,
    and it hasn't been passed over twice. Up to two due stakes get doors after the usual ones: the
    oldest first, then by house from the left, then in the order of your vows, and one to a neighbor.
-   Nobody asks in a conflict or the flood.
+   Nobody asks in a conflict or the flood. They do ask in a season that has only one usual door,
+   which you'd otherwise be taken straight through.
 10. **A big day is offered only for a stake that stands at that moment, and is played once in a life
     at most,** even if the stake is made anew.
-11. Taking any other door passes a stake over. Its next door is the last time of asking, and after a
-    second pass the neighbor stops asking. A stake that's made anew starts with no passes. **Passing
-    someone over disturbs no plan.** A pass counts even if you break the stake's vow behind the
-    other door.
+11. Taking any other door passes a stake over, and so does going home from its own. Its next door is
+    the last time of asking, and after a second pass the neighbor stops asking. A stake that's made
+    anew starts with no passes. **Passing someone over disturbs no plan.** A pass counts even if you
+    break the stake's vow behind the other door.
 12. **A stake comes good only when you keep its vow on its own big day.** It still rests on the vow,
     and a break disturbs it like any other plan. Its star then hangs dark, and if it's made
     anew, it's an ordinary stake.
 13. Under each vow, the eulogy tells its big days in order, kept or broken. It then says who stopped
-    asking, and about what, unless you went to that big day in the end. They're named once each, by
+    asking, and about what, unless that big day was played in the end. They're named once each, by
     house, even if the plan fell later.
 
 ### Saved lives
 
 14. **No change may rewrite a saved life's past.** A life that was saved before there were big days
     keeps every season that it has lived, and a finished one keeps its eulogy word for word. Asking
-    starts with the next doors that it shows, and no earlier season counts as a pass.
+    starts with the next doors that it shows, and no earlier season counts as a pass. Any saved life
+    has the way home from the scene that it's in, or its next one.
+
+### Going home
+
+15. Below its choices, a scene has a quieter way, "Turn round and go home", even if it tests no vow.
+    The flood doesn't, and by rule 2 nor does a conflict.
+16. Going home takes the season, and has no price. **It never counts as keeping a vow, or as
+    breaking one. It makes no plan, disturbs none, and makes none come good.**
+17. A scene that you went home from doesn't come again, unless it's a big day. That one hasn't been
+    played, and everyone who was asking is passed over, its own maker included.
+18. The news has the same words wherever you went home from, and then says who has stopped asking.
+    The picture has each neighbor at their own door. In the bar of seasons it looks like a season in
+    which no vow bound you, and its label says that you went home.
+19. The eulogy gives the seasons in which you went home, in order, just before its last line.
 
 ## Limits
 
