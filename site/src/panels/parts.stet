@@ -6,6 +6,8 @@ import ../rules/vows { Vow }
 import ../story/playthrough { Step }
 import ../street/people { Portrait }
 
+pub const way_home = "Turn round and go home"
+
 // Which of the three vows this is, which gives it its color.
 pub fn position_of(vow: Vow, life: Life) -> Size {
   life.vows.find(vow) else panic("this vow wasn't sworn")

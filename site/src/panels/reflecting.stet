@@ -9,15 +9,18 @@ import ../story/calendar
 import ../story/hopes { hope_of, subject_of }
 import ../story/phrases { capitalized, names_of }
 import ../street/people { Portrait }
-import ./parts { Heading, VowName, step_once }
+import ./parts { Heading, VowName, step_once, way_home }
+
+const day_at_home =
+  "You saw from the corner how it would be. You spend the day indoors, with the shutters closed."
 
 pub view Reflecting(life: Life, day: Day) {
   live today = life.days.size - 1
   live date = capitalized(calendar.date_of(@today))
 
   <section class="story">
-    <Heading above="{@date} · {day.occasion.scene.title}" title={day.choice.label}/>
-    <p>{day.choice.outcome}</p>
+    <Heading above="{@date} · {day.occasion.scene.title}" title={day.choice?.label else way_home}/>
+    <p>{day.choice?.outcome else day_at_home}</p>
     for vow in life.vows key vow.deed {
       if day.breaks(vow) {
         <Broken life={life} vow={vow} plans={life.disturbed_on(@today)}/>
@@ -28,7 +31,7 @@ pub view Reflecting(life: Life, day: Day) {
         <Kept life={life} day={day} vow={vow} plans={life.made_on(@today)}/>
       }
     }
-    if not life.vows.any(vow => day.occasion.tests(vow)) {
+    if not day.went_home() and not life.vows.any(vow => day.occasion.tests(vow)) {
       <p class="note">"No vow bound you here, so nobody thinks any differently of you."</p>
     }
     for stake in stopped_asking_on(life, @today) key stake.neighbor {

@@ -9,7 +9,7 @@ const times_of_asking = 2
 
 // The position among the days of a stake's big day, if it has been played.
 fn played_on(days: [Day], stake: Stake) -> Size? {
-  days.find_where(day => day.occasion.stake == stake)
+  days.find_where(day => day.stake_played() == stake)
 }
 
 // A break wipes the count, so a stake that's made anew starts with no passes.
@@ -38,7 +38,7 @@ fn place_in_line(life: Life, plan: Plan) -> (Size, Int, Size) {
 // Whether a stake stands right now, and has never had its big day.
 pub spec fn awaits_its_day(life: Life, stake: Stake) -> Bool {
   relies(life.plans, stake.neighbor, stake.vow, :stake)
-    and every day in life.days { day.occasion.stake != stake }
+    and every day in life.days { day.stake_played() != stake }
 }
 
 // The stakes that get doors, if the coming season has any.
@@ -91,12 +91,12 @@ pub fn stopped_asking_on(life: Life, day: Size) -> List<Stake> {
   life.days[day].passed_over.filter(stake => is_last_time(life.days[..day], stake))
 }
 
-// The stakes on a vow whose makers stopped asking, and whose big days you never went to.
+// The stakes on a vow whose makers stopped asking, and whose big days were never played.
 pub fn never_answered(life: Life, vow: Vow) -> List<Stake> {
-  // You aren't reproached for a big day that you went to, or for one that you never passed over.
+  // You aren't reproached for a big day that you played, or for one that you never passed over.
   claim every stake in result {
     stake.vow == vow
-      and (every day in life.days { day.occasion.stake != stake })
+      and (every day in life.days { day.stake_played() != stake })
       and any day in life.days { day.passed_over.has(stake) }
   }
 

@@ -112,3 +112,14 @@ test "an earlier try doesn't come good by a later one's big day" {
   days = staking(calm, [:bi]) + [breaking(calm)] + staking(calm, [:bi])
   expect good_days(lived(days + [big_day(on(calm, :bi), true)])) == [none, none, none, 5]
 }
+
+test "a big day that you went home from hasn't been played" {
+  stake = on(calm, :bi)
+  home = Day { ..big_day(stake, true), choice: none, passed_over: [stake] }
+  days = staking(calm, [:bi]) + [home]
+  expect who_asks(lived(days)) == [stake] and good_days(lived(days)) == [none, none]
+  expect good_days(lived(days + [big_day(stake, true)])) == [none, 3]
+
+  life = lived(days + [home])
+  expect who_asks(life) == [] and never_answered(life, calm) == [stake]
+}

@@ -3,21 +3,33 @@ import ./neighbors { Neighbor }
 import ./occasion { Choice, Occasion, Stake }
 import ./vows { Vow, Vows }
 
-// What you did on one occasion. The story has one such day in each season. `passed_over` has the
-// stakes whose doors you were shown, and didn't take.
-pub data Day { occasion: Occasion, choice: Choice, passed_over: List<Stake> = [] }
+// What you did on one occasion. The story has one such day in each season. `choice` is none if you
+// went home. `passed_over` has the stakes that had doors, and whose big days you didn't play.
+pub data Day { occasion: Occasion, choice: Choice?, passed_over: List<Stake> = [] }
 
-pub fn Day.breaks(self, vow: Vow) -> Bool { @occasion.breaks(@choice, vow) }
+pub fn Day.went_home(self) -> Bool { @choice is none }
 
-pub fn Day.keeps(self, vow: Vow) -> Bool { @occasion.keeps(@choice, vow) }
+pub fn Day.breaks(self, vow: Vow) -> Bool {
+  @choice is some(choice) and @occasion.breaks(choice, vow)
+}
+
+pub fn Day.keeps(self, vow: Vow) -> Bool {
+  @choice is some(choice) and @occasion.keeps(choice, vow)
+}
+
+// The stake whose big day was played on this day. One that you went home from wasn't.
+pub fn Day.stake_played(self) -> Stake? {
+  if @went_home() { none } else { @occasion.stake }
+}
 
 // Whether this neighbor saw this vow kept.
 pub fn Day.shows(self, neighbor: Neighbor, vow: Vow) -> Bool {
-  // Nobody is won over by a day that they missed, or on which you did the very thing, or on which
-  // the vow didn't bind you or couldn't have been broken.
+  // Nobody is won over by a day that they missed, or on which you went home or did the very thing,
+  // or on which the vow didn't bind you or couldn't have been broken.
   claim result
     == (@occasion.setting.present.has(neighbor)
-      and @choice.deed != vow.deed
+      and @choice is not none
+      and @choice?.deed != vow.deed
       and vow.when.holds_in(@occasion.setting)
       and @occasion.scene.choices.any(other => other.deed == vow.deed))
 
@@ -179,7 +191,8 @@ pub fn Life.live_through(edit self, day: Day) {
 
   // The warning that you're given beforehand names just the plans that are then disturbed.
   claim every i, plan in old @plans {
-    (old self).at_risk(day.occasion, day.choice).has(plan) == (@plans[i].disturbed == today)
+    was_warned = day.choice is some(choice) and (old self).at_risk(day.occasion, choice).has(plan)
+    was_warned == (@plans[i].disturbed == today)
   }
 
   // Everyone who sees a vow kept comes to count on it.

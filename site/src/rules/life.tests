@@ -71,3 +71,13 @@ test "a neighbor has a plan for each sighting since the last break, up to two" (
     }
   }
 }
+
+test "going home neither keeps a vow nor breaks one, and trust goes on from where it was" {
+  kept = doing(none, :hurry, [:duc])
+  home = Day { ..doing(:hurry, each(Deed.lie, :hurry), [:mai, :duc]), choice: none }
+  life = lived([kept, home])
+  expect life.plans == lived([kept]).plans
+  expect life.vows.map(vow => (life.times_kept(vow), life.times_broken(vow)))
+    == [(1, 0), (0, 0), (0, 0)]
+  expect owners(lived([kept, home, kept]).resting_on(calm)) == [(:duc, :habit), (:duc, :stake)]
+}

@@ -12,7 +12,7 @@ import ./phrases { listed }
 
 pub data Tribute { key speaker: Neighbor, subject: Text, words: Text }
 
-// `big_days` has a sentence for each that you went to, and `unanswered` one for each stake whose
+// `big_days` has a sentence for each that was played, and `unanswered` one for each stake whose
 // maker stopped asking.
 pub data Passage {
   vow: Vow,
@@ -97,9 +97,9 @@ spec fn is_about(spoken: Tribute, plan: Plan) -> Bool {
 // Each of the vow's big days has the sentence for what you did then, in order, and there's no
 // other.
 spec fn tells_big_days(told: [Text], days: [Day], vow: Vow) -> Bool {
-  told.size == days.count(day => day.occasion.stake?.vow == vow) and every index, day in days {
-    if day.occasion.stake is some(stake) and stake.vow == vow {
-      place = days[..index].count(earlier => earlier.occasion.stake?.vow == vow)
+  told.size == days.count(day => day.stake_played()?.vow == vow) and every index, day in days {
+    if day.stake_played() is some(stake) and stake.vow == vow {
+      place = days[..index].count(earlier => earlier.stake_played()?.vow == vow)
       told.get(place) == remembrance(stake, index, is_kept: day.keeps(vow))
     }
   }
@@ -149,7 +149,7 @@ fn big_days_told(life: Life, vow: Vow) -> List<Text> {
   for index, day in life.days {
     invariant tells_big_days(told, life.days[..index], vow)
 
-    if day.occasion.stake is some(stake) and stake.vow == vow {
+    if day.stake_played() is some(stake) and stake.vow == vow {
       told.push(remembrance(stake, index, is_kept: day.keeps(vow)))
     }
   }
@@ -227,7 +227,7 @@ fn names(plans: [Plan]) -> Text {
 // A price only counts if it was paid to keep a vow.
 fn closing(life: Life) -> List<Text> {
   faithful_days = life.days.filter(day => life.vows.any(vow => day.keeps(vow)))
-  prices = faithful_days.filter_map(day => day.choice.price)
+  prices = faithful_days.filter_map(day => day.choice?.price)
   last_words = "The scooters still bend at the crossing. Nobody has had the heart to tell them."
   if prices.is_empty() { return [last_words] }
   ["We know what it cost you, because we were watching: {listed(prices)}.", last_words]

@@ -24,7 +24,7 @@ fn past_of(playthrough: Playthrough) -> Text {
     setting = day.occasion.setting
     weather = "{setting.hour.name} {setting.is_raining} {setting.is_market_day}"
     present = setting.present.map(neighbor => Text(neighbor.name)).join(" ")
-    "{day.occasion.scene.title}, {weather}, {present}: {day.choice.label}"
+    "{day.occasion.scene.title}, {weather}, {present}: {day.choice?.label else "went home"}"
   })
 
   "{seasons.join("\n")}\n{eulogy_for("Thu", playthrough.life).written_out()}"
@@ -53,7 +53,7 @@ test "so do lives with big days, and those in which the asking started partway" 
   })
 
   played = lives.flat_map(it => it.life.days.filter(day => day.occasion.stake is not none))
-  expect Set.of(played.map(day => day.choice.label)).size == 72
+  expect Set.of(played.map(day => day.choice?.label)).size == 72
   expect fingerprint(lives) == "7fa94bfa0b5c089ad116ed6c9b5763098701e060a1713307cec8ce476c431fcb"
 }
 

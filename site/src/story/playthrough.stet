@@ -25,7 +25,9 @@ pub type Playthrough {
   has_big_days: Bool = false,
 }
   // You only ever did what a scene offered.
-  claim every day in @life.days { day.occasion.scene.choices.has(day.choice) }
+  claim every day in @life.days {
+    day.choice is some(choice) and day.occasion.scene.choices.has(choice)
+  }
   // The news is of the latest day, and the eulogy comes only after the last.
   claim match @stage {
     :wandering(_) | :deciding(_, _) => @life.days.size < calendar.days_in_a_life
@@ -86,7 +88,7 @@ pub fn Playthrough.advance(edit self, step: Step) {
 
   // Passing someone over disturbs no plan. Only doing the deed that it rested on does.
   claim every i, plan in old @life.plans {
-    @life.plans[i] == plan or (@stage is :reflecting(day) and day.choice.deed == plan.vow.deed)
+    @life.plans[i] == plan or (@stage is :reflecting(day) and day.choice?.deed == plan.vow.deed)
   }
 
   // Nobody is stuck on a day's news, and the news of the sixteenth leads to the eulogy.
@@ -106,7 +108,8 @@ pub fn Playthrough.advance(edit self, step: Step) {
       @stage = :deciding(taken, asking.filter(stake => stake != taken.stake))
     }
     (:deciding(occasion, passed_over), :choose(index)) => {
-      day = Day { occasion, choice: occasion.scene.choices.get(index) else return, passed_over }
+      choice = occasion.scene.choices.get(index) else return
+      day = Day { occasion, choice, passed_over }
       @life.live_through(day)
       @stage = :reflecting(day)
     }
