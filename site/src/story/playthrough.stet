@@ -7,15 +7,16 @@ import ../rules/vows { Vows }
 import ./calendar
 import ./storyteller { is_big_day_of, may_be_offered }
 
+// `asking` has the stakes that had doors, in the order of those doors.
 pub type Stage =
   | wandering(List<Occasion>)
-  | deciding(occasion: Occasion, passed_over: List<Stake>)
+  | deciding(occasion: Occasion, asking: List<Stake>)
   | reflecting(Day)
   | mourned
 
 // The steps before `start_asking` were saved before there were big days, and are replayed without
 // them.
-pub type Step = visit(Size) | choose(Size) | go_on | start_asking
+pub type Step = visit(Size) | choose(Size) | go_on | start_asking | go_home
 pub Step is Json
 
 pub type Playthrough {
@@ -26,7 +27,10 @@ pub type Playthrough {
 }
   // You only ever did what a scene offered.
   claim every day in @life.days {
-    day.choice is some(choice) and day.occasion.scene.choices.has(choice)
+    match day.choice {
+      some(choice) => day.occasion.scene.choices.has(choice)
+      none => not day.occasion.is_conflict(@life.vows)
+    }
   }
   // The news is of the latest day, and the eulogy comes only after the last.
   claim match @stage {
@@ -47,8 +51,8 @@ pub type Playthrough {
   // A big day is played once in a life at most.
   claim every later in 0..@life.days.size {
     every earlier in 0..later {
-      stake = @life.days[earlier].occasion.stake
-      stake is none or stake != @life.days[later].occasion.stake
+      stake = @life.days[earlier].stake_played()
+      stake is none or stake != @life.days[later].stake_played()
     }
   }
 
@@ -68,19 +72,24 @@ pub fn Playthrough.new(take vows: Vows, seed: Int, steps: [Step] = []) -> Playth
 pub fn Playthrough.advance(edit self, step: Step) {
   claim @life.vows == old @life.vows
 
-  // A door leads to the scene that it offered, and passes over just the other stakes that had
-  // doors.
+  // A door leads to the scene that it offered, and just the stakes that had doors are asking.
   claim if (old @stage, step) is (:wandering(offers), :visit(index)) and index < offers.size {
-    @stage is :deciding(entered, passed_over) and entered == offers[index] and every stake: Stake {
-      passed_over.has(stake) == (entered.stake != stake and offers.any(it => it.stake == stake))
-    }
+    @stage is :deciding(entered, asking)
+      and entered == offers[index]
+      and every stake: Stake { asking.has(stake) == offers.any(it => it.stake == stake) }
   }
 
-  // The day that's lived is the scene that you were shown and the choice that you made. No other
-  // step touches a plan.
-  claim if (old @stage, step) is (:deciding(shown, passed_over), :choose(index))
+  // The day that's lived is the scene that you were shown and the way that you took. A choice
+  // passes over just the other stakes that were asking, and going home passes over them all. No
+  // other step touches a plan.
+  claim if (old @stage, step) is (:deciding(shown, asking), :choose(index))
       and index < shown.scene.choices.size {
+    passed_over = asking.filter(stake => stake != shown.stake)
     lived = Day { occasion: shown, choice: shown.scene.choices[index], passed_over }
+    @life.days == old @life.days + [lived] and @stage == :reflecting(lived)
+  } else if (old @stage, step) is (:deciding(shown, asking), :go_home)
+      and has_way_home(shown, old @life) {
+    lived = Day { occasion: shown, choice: none, passed_over: asking }
     @life.days == old @life.days + [lived] and @stage == :reflecting(lived)
   } else {
     identical(@life, old @life)
@@ -96,7 +105,7 @@ pub fn Playthrough.advance(edit self, step: Step) {
     @stage is not :reflecting(_) and (@stage == :mourned) == (@life.days.size == 16)
   }
 
-  // Nobody gets out of a scene without making one of its choices.
+  // Nobody gets out of a scene without spending the season on it.
   claim if old @stage is :deciding(_, _) and @life.days.size == old @life.days.size {
     @stage == old @stage
   }
@@ -104,12 +113,16 @@ pub fn Playthrough.advance(edit self, step: Step) {
   match (copy @stage, step) {
     (:wandering(offers), :visit(index)) => {
       taken = offers.get(index) else return
-      asking = offers.filter_map(offer => offer.stake)
-      @stage = :deciding(taken, asking.filter(stake => stake != taken.stake))
+      @stage = :deciding(taken, offers.filter_map(offer => offer.stake))
     }
-    (:deciding(occasion, passed_over), :choose(index)) => {
+    (:deciding(occasion, asking), :choose(index)) => {
       choice = occasion.scene.choices.get(index) else return
-      day = Day { occasion, choice, passed_over }
+      day = Day { occasion, choice, passed_over: asking.filter(stake => stake != occasion.stake) }
+      @life.live_through(day)
+      @stage = :reflecting(day)
+    }
+    (:deciding(occasion, asking), :go_home) if has_way_home(occasion, @life) => {
+      day = Day { occasion, choice: none, passed_over: asking }
       @life.live_through(day)
       @stage = :reflecting(day)
     }
@@ -120,6 +133,12 @@ pub fn Playthrough.advance(edit self, step: Step) {
     }
     else => return
   }
+}
+
+// Whether you can go home from today's scene. In a conflict that would be a way that breaks no vow,
+// so it would no longer be one.
+pub fn has_way_home(occasion: Occasion, life: Life) -> Bool {
+  not calendar.is_flood_day(life.days.size) and not occasion.is_conflict(life.vows)
 }
 
 fn next_stage(life: Life, seed: Int, has_big_days: Bool) -> Stage {

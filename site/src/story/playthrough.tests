@@ -5,13 +5,21 @@ import ../rules/vows { Circumstance, Deed, Vow, can_meet }
 
 const absolute: Vows = [Vow { deed: :hurry }, Vow { deed: :refuse_tea }, Vow { deed: :lie }]
 
-// Lives a whole life by choices made at random, and returns every stage of it.
-pub fn random_life(vows: Vows, seed: Int) -> List<Playthrough> {
+const morning_and_night: Vows = [
+  Vow { deed: :hurry, when: :before_noon },
+  Vow { deed: :lie, when: :after_dark },
+  absolute[1],
+]
+
+// Lives a whole life by choices made at random, and returns every stage of it. If it's
+// homesick, it tries to go home from about a third of its scenes.
+pub fn random_life(vows: Vows, seed: Int, is_homesick: Bool = false) -> List<Playthrough> {
   var rng = random.new(seed), playthrough = Playthrough(vows, seed), stages = List<Playthrough>()
   loop {
     stages.push(playthrough)
     step: Step = match playthrough.stage {
       :wandering(offers) => :visit(rng.below(offers.size))
+      :deciding(_, _) if is_homesick and rng.chance(0.35) => :go_home
       :deciding(occasion, _) => :choose(rng.below(occasion.scene.choices.size))
       :reflecting(_) => :go_on
       :mourned => return stages
@@ -33,8 +41,26 @@ test "any life lasts sixteen days, repeats no scene, and ends in the flood" (see
   expect titles.size == 16 and Set.of(titles).size == 16 and titles.last() == "The flood"
 }
 
-fn expect_each_collision(vows: Vows, seed: Int) {
-  stages = random_life(vows, seed)
+test "a scene that you went home from only comes again if it's a big day" (seed: u16) {
+  stages = random_life(random_vows(seed), seed, is_homesick: true)
+  expect stages[stages.size - 1].life.days.size == 16
+  for playthrough in stages {
+    offers: List<Occasion> = match playthrough.stage {
+      :wandering(doors) => doors
+      :deciding(occasion, _) => [occasion]
+      else => continue
+    }
+
+    for day in playthrough.life.days {
+      if offers.any(offer => offer.scene.title == day.occasion.scene.title) {
+        expect day.choice is none and day.occasion.stake is not none
+      }
+    }
+  }
+}
+
+fn expect_each_collision(vows: Vows, seed: Int, is_homesick: Bool = false) {
+  stages = random_life(vows, seed, is_homesick: is_homesick)
   occasions = stages[stages.size - 1].life.days.map(day => day.occasion)
   pairs = [(vows[0], vows[1]), (vows[0], vows[2]), (vows[1], vows[2])]
   for (first, second) in pairs {
@@ -47,6 +73,7 @@ fn expect_each_collision(vows: Vows, seed: Int) {
 
 test "each pair of vows that can meet collides once, and then all three do" (seed: u16) {
   expect_each_collision(random_vows(seed), seed)
+  expect_each_collision(random_vows(seed), seed, is_homesick: true)
 }
 
 test "the vows collide like that for all 4,320 sets of three" {
@@ -81,11 +108,25 @@ test "an ordinary day has a door where a vow is tested, and no conflict" (seed: 
 
 test "a step that's out of place or out of range changes nothing" {
   start = Playthrough(absolute, 1)
-  expect Playthrough(absolute, 1, steps: [:go_on, :choose(0), :visit(3)]) == start
+  expect Playthrough(absolute, 1, steps: [:go_on, :choose(0), :go_home, :visit(3)]) == start
 
   chosen = Playthrough(absolute, 1, steps: [:visit(0), :choose(1)])
   expect chosen.life.days.size == 1 and chosen.today() == 0
   expect Playthrough(absolute, 1, steps: [:visit(0), :choose(2), :choose(1), :choose(0)]) == chosen
+  expect Playthrough(absolute, 1, steps: [:visit(0), :choose(1), :go_home]) == chosen
+}
+
+test "you can go home from any scene but a conflict or the flood, even a flood with a way out" {
+  has_loophole = each(false, true)
+  vows = if has_loophole { morning_and_night } else { absolute }
+  stayed_out: List<Int> = if has_loophole { [5, 9, 15] } else { [5, 9, 12, 15] }
+  var playthrough = Playthrough(vows, 1)
+  for day in 0..16 {
+    for step in [Step.visit(0), :go_home, :choose(0), :go_on] { playthrough.advance(step) }
+    expect playthrough.life.days[day].went_home() == not stayed_out.has(day)
+  }
+
+  expect playthrough.stage == :mourned
 }
 
 test "a big day has its maker and an onlooker, tests its own vow alone, and has a way to keep it" (
