@@ -74,6 +74,8 @@ pub fn go_elsewhere(tab: BrowserTab, wanted: Str = "", must_break: Bool = false)
 
 pub fn go_on(tab: BrowserTab) { tab.click(css(".onward button")) }
 
+pub fn go_home(tab: BrowserTab) { pick(tab, "Turn round and go home") }
+
 // Takes each of these doors, and then its way.
 pub fn play(tab: BrowserTab, days: [(Str, Str)]) {
   for (door, way) in days {

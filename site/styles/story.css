@@ -71,6 +71,11 @@
 .choice small:not(.verdict) { flex-basis: 100% }
 .choice + .choice { margin-top: -0.4rem }
 
+/* The way home is quieter than the choices above it. */
+.way-home { margin-top: -0.4rem; padding-block: 0.5rem; border-color: transparent; background: none }
+.way-home:hover { border-color: var(--rule); box-shadow: none }
+.way-home strong { color: var(--faint); font: italic 1.05rem / 1.25 var(--serif); text-decoration: underline dotted; text-underline-offset: 0.2em }
+
 .invitation { grid-template-columns: 1fr auto }
 .invitation .faces { grid-area: 1 / 2 / span 3; align-self: center }
 

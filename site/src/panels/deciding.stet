@@ -1,4 +1,4 @@
-// A scene, with what you can do in it and what each choice would disturb.
+// A scene, with what you can do in it and what each choice would disturb, and the way home.
 import icons { Icon }
 import ../rules/asking { came_good }
 import ../rules/life { Life, by_house }
@@ -6,7 +6,8 @@ import ../rules/occasion { Choice, Occasion }
 import ../story/calendar
 import ../story/hopes { hope_of }
 import ../story/phrases { capitalized, conditions, listed, names_of }
-import ./parts { Faces, Heading, VowName, position_of, step_once }
+import ../story/playthrough { has_way_home }
+import ./parts { Faces, Heading, VowName, position_of, step_once, way_home }
 
 pub view Deciding(life: Life, occasion: Occasion) {
   live date = capitalized(calendar.date_of(life.days.size))
@@ -34,6 +35,12 @@ pub view Deciding(life: Life, occasion: Occasion) {
       >
         <strong>{choice.label}</strong>
         <Consequences life={life} occasion={occasion} choice={choice}/>
+      </button>
+    }
+    if has_way_home(occasion, life) {
+      <button class="plain option way-home" on.click={step_once(:go_home, event)}>
+        <strong>{way_home}</strong>
+        <small>"Nothing is kept or broken, and the season passes."</small>
       </button>
     }
   </section>

@@ -50,7 +50,8 @@ view Seasons(playthrough: Playthrough) {
 view Bead(life: Life, day: Day, date: Str) {
   live broken = life.vows.find_where(vow => day.breaks(vow))
   live kept = life.vows.find_where(vow => day.keeps(vow))
-  live caption = "{capitalized(date)}: {day.occasion.scene.title}"
+  live aside = if day.went_home() { " (you went home)" } else { "" }
+  live caption = "{capitalized(date)}: {day.occasion.scene.title}{@aside}"
 
   <span
     class="bead"
