@@ -196,3 +196,35 @@ test "going home from one big day passes over both who were asking" {
   go_on(tab)
   expect pleas(tab) == first_time.map(plea => "{plea} This is the last time of asking.")
 }
+
+test "the eulogy gives the seasons at home before its last line, and only if there were any" {
+  set_time_limit(120s)
+  at_home: List<Int> = if each(true, false) { [1, 6] } else { [] }
+  tab = open_life()
+  for day in 0..16 {
+    if at_home.has(day) {
+      tab.click(css(".invitation:first-of-type"))
+      go_home(tab)
+      shown = tab.texts(css(".story"))
+      tab.reload()
+      expect tab.texts(css(".story")) == shown and news(tab)[0] == corner
+    } else {
+      go_elsewhere(tab)
+    }
+
+    go_on(tab)
+  }
+
+  closing = tab.texts(css(".eulogy footer p"))
+  expect closing[0].starts_with("We know what it cost you")
+  expect closing[closing.size - 1].starts_with("The scooters still bend")
+  expect closing[1..closing.size - 1].join("")
+    == if at_home.is_empty() {
+      ""
+    } else {
+      "You stayed at home in your first winter and your second spring. We kept you a stool."
+    }
+
+  tab.click("Copy the eulogy")
+  expect (tab.copied() else "").ends_with(closing.join("\n\n"))
+}

@@ -228,9 +228,28 @@ fn names(plans: [Plan]) -> Text {
 fn closing(life: Life) -> List<Text> {
   faithful_days = life.days.filter(day => life.vows.any(vow => day.keeps(vow)))
   prices = faithful_days.filter_map(day => day.choice?.price)
-  last_words = "The scooters still bend at the crossing. Nobody has had the heart to tell them."
-  if prices.is_empty() { return [last_words] }
-  ["We know what it cost you, because we were watching: {listed(prices)}.", last_words]
+  at_home = seasons_at_home(life)
+
+  var paragraphs = List<Text>()
+  if not prices.is_empty() {
+    paragraphs.push("We know what it cost you, because we were watching: {listed(prices)}.")
+  }
+
+  if not at_home.is_empty() {
+    paragraphs.push("You stayed at home in {listed(at_home)}. We kept you a stool.")
+  }
+
+  paragraphs.push("The scooters still bend at the crossing. Nobody has had the heart to tell them.")
+  paragraphs
+}
+
+fn seasons_at_home(life: Life) -> List<Text> {
+  var dates = List<Text>()
+  for index, day in life.days {
+    if day.went_home() { dates.push(calendar.date_of(index)) }
+  }
+
+  dates
 }
 
 // The whole eulogy as plain text, with a line for each paragraph.

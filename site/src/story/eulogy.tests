@@ -14,3 +14,10 @@ test "a vow that nobody saw, and one that was only broken, held nothing up" {
     "We saw you keep it once. You never broke it. At the end it was holding up Bi's report card.",
   ]
 }
+
+test "a season at home is told even if no price was ever paid" {
+  var life = Life([Vow { deed: :hurry }, Vow { deed: :lie }, Vow { deed: :shout }])
+  life.live_through(Day { ..doing(:lie, :shout, [:bi]), choice: none })
+  [at_home, _] = eulogy_for("", life).closing else panic("there aren't two closing paragraphs")
+  expect at_home == "You stayed at home in your first autumn. We kept you a stool."
+}
