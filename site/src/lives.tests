@@ -3,7 +3,7 @@ import json
 import random
 import test_tabs { BrowserTab, css }
 import ./bystander { Asker, Attended, Lantern, Sight, Tally, askers }
-import ./player { open_life }
+import ./player { go_home, go_on, open_life }
 import ./rules/life { Plan }
 import ./rules/neighbors { Neighbor }
 import ./rules/occasion { Stake }
@@ -45,6 +45,7 @@ fn check_witnesses(tab: BrowserTab, sight: Sight) {
 fn check_banner(tab: BrowserTab, sight: Sight, tallies: [Tally]) {
   has_way_out = sight.ways.any(way => not tallies.any(tally => tally.is_broken_by(way, sight)))
   expect tab.count(css(".conflict")) == if has_way_out { 0 } else { 1 }
+  expect tab.count(css(".way-home")) == if has_way_out and sight.day < 15 { 1 } else { 0 }
 }
 
 fn warning_for(tally: Tally) -> Text {
@@ -126,6 +127,28 @@ fn settle_askers(
   }
 
   expect tab.texts(css(".came-good")) == good and tab.texts(css(".stopped-asking")) == stopped
+}
+
+// Goes home, which passes over everyone who was asking and is otherwise no news.
+fn check_going_home(tab: BrowserTab, asking: [Asker], sight: Sight, edit tallies: [Tally]) {
+  go_home(tab)
+  var news: List<Text> = [
+    "You saw from the corner how it would be. You spend the day indoors, with the shutters closed.",
+  ]
+
+  for (position, maker) in asking {
+    edit tally = tallies[position]
+    tally.pass_over(maker)
+    if tally.times_passed(maker) < 2 { continue }
+    news.push(
+      "{maker.called} has stopped asking about {tally.subject(maker)}. The plan still stands."
+    )
+  }
+
+  expect tab.texts(css(".story > :not(hgroup, .onward)")) == news
+  bead = css(".seasons li:nth-child({sight.day + 1}) .bead:not(.is-broken, [data-vow])")
+  expect (tab.attribute(bead, "aria-label") else "").ends_with("(you went home)")
+  check_cords(tab, tallies)
 }
 
 fn as_plan(vow: Vow, plan: Lantern) -> Plan {
@@ -297,10 +320,17 @@ fn check_opening_and_prices(tab: BrowserTab, tallies: [Tally], prices: [Text]) {
     == "We know what it cost you, because we were watching: {listed(prices)}."
 }
 
-fn live_and_check(vows: List<Vow>, seed: Int) {
+fn check_seasons_at_home(tab: BrowserTab, dates: [Text]) {
+  closing = tab.texts(css(".eulogy footer p"))
+  told = "You stayed at home in {listed(dates)}. We kept you a stool."
+  expect closing[1..closing.size - 1].join("") == if dates.is_empty() { "" } else { told }
+}
+
+fn live_and_check(vows: List<Vow>, seed: Int, is_homesick: Bool = false) {
   tab = open_life(vows: json.encode(vows), seed: seed)
   tab.click("Pause the street")
   var tallies = vows.map(vow => Tally { vow }), rng = random.new(seed), prices = List<Text>()
+  var at_home = List<Text>()
   for day in 0..16 {
     doors = tab.count(css(".invitation"))
     is_forced = day == 15 or tab.count(css(".conflict")) == 1
@@ -312,6 +342,15 @@ fn live_and_check(vows: List<Vow>, seed: Int) {
     check_witnesses(tab, sight)
     check_banner(tab, sight, tallies)
     check_choices(tab, sight, tallies)
+
+    // Going home from a big day has the most that could go wrong, so it's done more often.
+    is_big_day = asking.any(((at, maker)) => big_day_words(tallies[at], maker).title == sight.title)
+    if is_homesick and not is_forced and rng.chance(if is_big_day { 0.7 } else { 0.2 }) {
+      check_going_home(tab, asking, sight, edit tallies)
+      at_home.push(sight.date())
+      go_on(tab)
+      continue
+    }
 
     // Plans only pile up in a life that mostly keeps its vows.
     harmless = sight.ways.find_where(way => tallies.all(it => not it.is_broken_by(way, sight)))
@@ -332,7 +371,9 @@ fn live_and_check(vows: List<Vow>, seed: Int) {
     tab.click(css(".onward button"))
   }
 
+  expect at_home.is_empty() != is_homesick
   check_opening_and_prices(tab, tallies, prices)
+  check_seasons_at_home(tab, at_home)
   for position, tally in tallies {
     check_passage(tab, position, tally)
     check_big_days_told(tab, position, tally)
@@ -340,13 +381,21 @@ fn live_and_check(vows: List<Vow>, seed: Int) {
   }
 }
 
+fn three_vows(first_deed: Int, first_circumstance: Int) -> List<Vow> {
+  List.filled_by(3, i => {
+    Vow { deed: Deed.all[first_deed + i], when: Circumstance.all[(first_circumstance + i) % 6] }
+  })
+}
+
 // Between them, these twelve lives swear off each deed in each circumstance.
 test "at every screen of a life, the page agrees with a plain tally" {
   set_time_limit(120s)
   (first_deed, first_circumstance) = (each(0, 3), each(0..6))
-  vows = List.filled_by(3, i => {
-    Vow { deed: Deed.all[first_deed + i], when: Circumstance.all[(first_circumstance + i) % 6] }
-  })
+  live_and_check(three_vows(first_deed, first_circumstance), first_deed * 6 + first_circumstance)
+}
 
-  live_and_check(vows, first_deed * 6 + first_circumstance)
+test "so it does in a life that often goes home" {
+  set_time_limit(120s)
+  first = each(0..6)
+  live_and_check(three_vows(first % 4, first), 100 + first, is_homesick: true)
 }

@@ -57,6 +57,24 @@ test "so do lives with big days, and those in which the asking started partway" 
   expect fingerprint(lives) == "7fa94bfa0b5c089ad116ed6c9b5763098701e060a1713307cec8ce476c431fcb"
 }
 
+test "so do lives that went home" {
+  set_time_limit(120s)
+  lives = List.filled_by(500, seed => {
+    var steps = blind_steps(seed, 5), rng = random.new(seed + 1)
+    for season in reverse 0..16 {
+      if rng.chance(0.3) { steps.insert(season * 5 + 2, :go_home) }
+    }
+
+    Playthrough(random_vows(seed), seed, steps: [Step.start_asking] + steps)
+  })
+
+  expect lives.all(it => it.stage == :mourned)
+  expect lives.any(
+    it => it.life.days.any(day => day.went_home() and day.occasion.stake is not none)
+  )
+  expect fingerprint(lives) == "f199738eca2443b86cef0d9be84c817e189159725d0dc00872bc45dd2a0d218a"
+}
+
 test "wherever an old life was left, it keeps those seasons however it goes on" (
   seed: u16,
   left_at: u8,
