@@ -64,12 +64,13 @@ fn stake_of(plan: Plan) -> Stake { plan.stake() else panic("a habit is never due
 
 // The day on which this try at a stake came good, if it did. It may have been disturbed since.
 pub fn came_good(life: Life, plan: Plan) -> Size? {
-  // Nothing comes good by someone else's big day, by one on which you broke the vow, or by one that
-  // was played for another try.
+  // Nothing comes good by someone else's big day, by one on which you broke the vow or went home,
+  // or by one that was played for another try.
   claim if result is some(index) {
     day = life.days[index]
     plan.depth == :stake
       and day.occasion.stake == Stake { neighbor: plan.neighbor, vow: plan.vow }
+      and day.choice is not none
       and day.keeps(plan.vow)
       and plan.made < index
       and (plan.disturbed is none or index <= (plan.disturbed else 0))

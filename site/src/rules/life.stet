@@ -19,6 +19,10 @@ pub fn Day.keeps(self, vow: Vow) -> Bool {
 
 // The stake whose big day was played on this day. One that you went home from wasn't.
 pub fn Day.stake_played(self) -> Stake? {
+  claim every stake: Stake {
+    (result == stake) == (@occasion.stake == stake and @choice is not none)
+  }
+
   if @went_home() { none } else { @occasion.stake }
 }
 
@@ -188,6 +192,9 @@ pub fn Life.live_through(edit self, day: Day) {
   }
 
   claim every i in old @plans.size..@plans.size { @plans[i].made == today and @plans[i].stands() }
+
+  // Going home makes no plan, and disturbs none.
+  claim if day.choice is none { @plans == old @plans }
 
   // The warning that you're given beforehand names just the plans that are then disturbed.
   claim every i, plan in old @plans {

@@ -36,6 +36,8 @@ pub fn eulogy_for(name: Str, life: Life) -> Eulogy {
       and told.unanswered == never_answered(life, vow).map(stopped_asking)
   }
 
+  claim tells_seasons_at_home(result.closing, life)
+
   Eulogy {
     title: if name.is_empty() { "For our neighbor" } else { "For {name}" },
     opening: opening(life),
@@ -101,6 +103,26 @@ spec fn tells_big_days(told: [Text], days: [Day], vow: Vow) -> Bool {
     if day.stake_played() is some(stake) and stake.vow == vow {
       place = days[..index].count(earlier => earlier.stake_played()?.vow == vow)
       told.get(place) == remembrance(stake, index, is_kept: day.keeps(vow))
+    }
+  }
+}
+
+// The seasons at home come just before the last line. If there were none, only prices can be there.
+spec fn tells_seasons_at_home(closing: [Text], life: Life) -> Bool {
+  if life.days.any(day => day.choice is none) {
+    closing.size >= 2
+      and closing[closing.size - 2]
+        == "You stayed at home in {listed(seasons_at_home(life))}. We kept you a stool."
+  } else {
+    closing.size == 1 or (closing.size == 2 and closing[0].starts_with("We know what it cost you"))
+  }
+}
+
+// Each day on which you went home has its date, in order, and there's no other.
+spec fn dates_days_at_home(dates: [Text], days: [Day]) -> Bool {
+  dates.size == days.count(day => day.choice is none) and every index, day in days {
+    if day.choice is none {
+      dates.get(days[..index].count(earlier => earlier.choice is none)) == calendar.date_of(index)
     }
   }
 }
@@ -226,6 +248,8 @@ fn names(plans: [Plan]) -> Text {
 
 // A price only counts if it was paid to keep a vow.
 fn closing(life: Life) -> List<Text> {
+  claim tells_seasons_at_home(result, life)
+
   faithful_days = life.days.filter(day => life.vows.any(vow => day.keeps(vow)))
   prices = faithful_days.filter_map(day => day.choice?.price)
   at_home = seasons_at_home(life)
@@ -244,8 +268,12 @@ fn closing(life: Life) -> List<Text> {
 }
 
 fn seasons_at_home(life: Life) -> List<Text> {
+  claim dates_days_at_home(result, life.days)
+
   var dates = List<Text>()
   for index, day in life.days {
+    invariant dates_days_at_home(dates, life.days[..index])
+
     if day.went_home() { dates.push(calendar.date_of(index)) }
   }
 

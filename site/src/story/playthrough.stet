@@ -1,9 +1,10 @@
 // Where you are in the story, and the steps that move it on. Only the steps are saved, and the rest
 // is worked out again from them, so a saved game can't hold a plan that the rules didn't make.
 import json { Json }
+import ../rules/asking { came_good }
 import ../rules/life { Day, Life }
 import ../rules/occasion { Occasion, Stake }
-import ../rules/vows { Vows }
+import ../rules/vows { Vow, Vows }
 import ./calendar
 import ./storyteller { is_big_day_of, may_be_offered }
 
@@ -26,10 +27,16 @@ pub type Playthrough {
   has_big_days: Bool = false,
 }
   // You only ever did what a scene offered.
-  claim every day in @life.days {
+  claim every index, day in @life.days {
     match day.choice {
       some(choice) => day.occasion.scene.choices.has(choice)
-      none => not day.occasion.is_conflict(@life.vows)
+      none => not calendar.is_flood_day(index)
+    }
+  }
+  // Nobody gets through a conflict without breaking a vow, by going home or in any other way.
+  claim every day in @life.days {
+    if day.occasion.is_conflict(@life.vows) {
+      any vow in @life.vows { day.breaks(vow) }
     }
   }
   // The news is of the latest day, and the eulogy comes only after the last.
@@ -43,6 +50,10 @@ pub type Playthrough {
     :wandering(offers) => every offer in offers { may_be_offered(offer, @life) }
     :deciding(occasion, _) => may_be_offered(occasion, @life)
     else => true
+  }
+  // The maker of a big day is among those who are asking, so going home from it passes them over.
+  claim if @stage is :deciding(occasion, asking) and occasion.stake is some(stake) {
+    asking.has(stake)
   }
   // A day only counts as a stake's big day if that's the scene that was played.
   claim every day in @life.days {
@@ -95,6 +106,20 @@ pub fn Playthrough.advance(edit self, step: Step) {
     identical(@life, old @life)
   }
 
+  // Going home never counts as keeping a vow, or as breaking one.
+  claim if step == :go_home {
+    every vow: Vow {
+      @life.times_kept(vow) == (old @life).times_kept(vow)
+        and @life.times_broken(vow) == (old @life).times_broken(vow)
+    }
+  }
+
+  // Going home makes no plan, disturbs none, and makes none come good.
+  claim if step == :go_home {
+    @life.plans == old @life.plans
+      and every plan in @life.plans { came_good(@life, plan) == came_good(old @life, plan) }
+  }
+
   // Passing someone over disturbs no plan. Only doing the deed that it rested on does.
   claim every i, plan in old @life.plans {
     @life.plans[i] == plan or (@stage is :reflecting(day) and day.choice?.deed == plan.vow.deed)
@@ -113,7 +138,7 @@ pub fn Playthrough.advance(edit self, step: Step) {
   match (copy @stage, step) {
     (:wandering(offers), :visit(index)) => {
       taken = offers.get(index) else return
-      @stage = :deciding(taken, offers.filter_map(offer => offer.stake))
+      @stage = enter(taken, offers)
     }
     (:deciding(occasion, asking), :choose(index)) => {
       choice = occasion.scene.choices.get(index) else return
@@ -138,6 +163,14 @@ pub fn Playthrough.advance(edit self, step: Step) {
 // Whether you can go home from today's scene. In a conflict that would be a way that breaks no vow,
 // so it would no longer be one.
 pub fn has_way_home(occasion: Occasion, life: Life) -> Bool {
+  // It's there in any of the first fifteen seasons, if some choice would break no vow.
+  claim if life.days.size < 16 {
+    result
+      == (life.days.size < 15 and any choice in occasion.scene.choices {
+        every vow in life.vows { not occasion.breaks(choice, vow) }
+      })
+  }
+
   not calendar.is_flood_day(life.days.size) and not occasion.is_conflict(life.vows)
 }
 
@@ -145,7 +178,11 @@ fn next_stage(life: Life, seed: Int, has_big_days: Bool) -> Stage {
   if life.days.size >= calendar.days_in_a_life { return :mourned }
 
   offers = storyteller.offers(life, seed, has_big_days)
-  if offers is [only] { :deciding(only, []) } else { :wandering(offers) }
+  if offers is [only] { enter(only, offers) } else { :wandering(offers) }
+}
+
+fn enter(taken: Occasion, offers: [Occasion]) -> Stage {
+  :deciding(taken, offers.filter_map(offer => offer.stake))
 }
 
 // The position, among the life's days, of the day that's being told.

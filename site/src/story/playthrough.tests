@@ -1,7 +1,7 @@
 import random
 import ../rules/neighbors { Neighbor }
 import ../rules/setting { Setting }
-import ../rules/vows { Circumstance, Deed, Vow, can_meet }
+import ../rules/vows { Circumstance, Deed, can_meet }
 
 const absolute: Vows = [Vow { deed: :hurry }, Vow { deed: :refuse_tea }, Vow { deed: :lie }]
 

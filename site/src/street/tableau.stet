@@ -30,7 +30,11 @@ pub fn tableau_of(playthrough: Playthrough) -> Tableau {
       invitations: offers,
     }
     :deciding(occasion, _) => during(occasion, life, day)
-    :reflecting(lived) if lived.went_home() => Tableau { life, day, setting: lived.occasion.setting }
+    :reflecting(lived) if lived.went_home() => Tableau {
+      life,
+      day,
+      setting: lived.occasion.setting,
+    }
     :reflecting(lived) => during(lived.occasion, life, day)
     :mourned => Tableau {
       life,
