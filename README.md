@@ -102,6 +102,7 @@ The first three are the brief's.
   Rule 1 is applied to the six neighbors alone.
 - A plan has one story of its upset, even after it has come good. If you break the vow later, Bi
   sings to an empty chair, and that has to be read as another concert.
+- The picture still has you walking over the crossing on a day when you went home.
 - Vows that aren't sworn yet don't outlast a reload, and nor does the name.
 
 ## What's proved
@@ -111,8 +112,9 @@ site/src/story and app.stet.
 
 - **Rule 1.** Every plan rests on a vow that you swore. It dates from a day on which its maker was
   present, the vow's circumstance held, and you passed up a way to break it.
-- **Rule 2.** `is_conflict` is true just when every action breaks a vow. The search for a conflict
-  finds one if any of its candidates is, and takes the one whose gentlest way disturbs most plans.
+- **Rule 2.** `is_conflict` is true just when every choice breaks a vow, and no life gets through a
+  conflict without breaking one. The search for a conflict finds one if any of its candidates is,
+  and takes the one whose gentlest way disturbs most plans.
 - **Rule 3.** A day disturbs each standing plan whose vow it breaks, and changes no other. Those are
   the same plans that `at_risk` lists beforehand. A choice breaks one vow at most.
 - **Rule 4.** A neighbor has a habit just when they've seen the vow kept since its last break, and a
@@ -123,23 +125,33 @@ site/src/story and app.stet.
 - **Rule 9.** `who_asks` picks two stakes at most, of different neighbors, and leaves no other
   neighbor's due stake out while it has room. Counting the passes, the order, and which seasons give
   those stakes doors are only tested.
-- **Rule 10.** Every big day that's offered is for a stake that stands then, and hasn't had one. No
-  life has two for the same stake.
-- **Rule 11.** Taking a door passes over just the other stakes that had doors. No step changes a
-  plan unless you do the very deed that its vow is about, so a pass never does.
+- **Rule 10.** Every big day that's offered is for a stake that stands then, and hasn't played one.
+  No life plays two for the same stake.
+- **Rule 11.** Making a choice passes over just the other stakes that had doors, and going home
+  passes over all that had doors. No step changes a plan unless you do the very deed that its vow is
+  about, so a pass never does.
 - **Rule 12.** A stake has come good just when its vow was kept on its own big day, while that try
   at it stood.
+- **Rule 15.** You can go home from a scene just when it's in the first fifteen seasons and one of
+  its choices breaks no vow.
+- **Rule 16.** Going home takes one season. Every vow has been kept and broken as often as before,
+  the plans are the same, and the same ones have come good. That the eulogy gives it no price is
+  only tested.
+- **Rule 17.** A big day that you went home from doesn't count as played, and its maker is passed
+  over. That no other scene comes again is only tested.
 - **The steps.** A door leads to the scene that it offered. The day that's lived is that scene with
-  the choice that you made, and no other step touches a plan or leaves the scene. Going on from a
-  day's news leads to the eulogy just when that day was the sixteenth.
+  the choice that you made, or with none if you went home, and no other step touches a plan or
+  leaves the scene. Going on from a day's news leads to the eulogy just when that day was the
+  sixteenth.
 - **Leaving.** `start_over` is called only after a yes in a dialog. That the yes was about the same
   life, and that nothing else overwrites one, is only tested.
 - **The eulogy.** Each vow has a passage, which names every plan that ever rested on it. One list
   has just those that stand at the end, and another has just those that fell and weren't made again.
-  A neighbor gives a tribute just if their stake still stands. Each of the vow's big days has one
-  sentence, in order. Nobody is said to have stopped asking if you went to that big day, or never
+  A neighbor gives a tribute just if their stake still stands. Each big day that was played has one
+  sentence, in order. Nobody is said to have stopped asking if you played that big day, or never
   passed it over. That the sentence has the right date and way, and that just those who were passed
-  over twice are named, are only tested.
+  over twice are named, are only tested. If you ever went home, the last paragraph but one gives
+  just those seasons, in order. How a season and a list are worded is only tested.
 
 The proofs stop at values: none says what the page draws, or what a piece of prose means. They take
 as given when each circumstance holds, which deed each choice is marked with, and which words go
@@ -153,13 +165,14 @@ builder's changes are checked as they're made.
 ## What's only tested
 
 - **What the page shows.** lives.tests plays twelve whole lives, which between them have each action
-  in each circumstance. It holds them to a plain tally in bystander.tests, which goes by the page
-  and the two lists below, and uses none of the game's rules. That covers the doors, who asks and
-  whether for the last time, the conflict banner, the warnings, the witnesses' names and faces, the
-  news, the lanterns and stars, the knots, the cards, the bar of seasons, and the eulogy's opening,
-  counts, dates, lists, big days, who stopped asking, tributes and prices.
+  in each circumstance, and six more that often go home. It holds them to a plain tally in
+  bystander.tests, which goes by the page and the two lists below, and uses none of the game's
+  rules. That covers the doors, who asks and whether for the last time, the conflict banner, the
+  warnings, the way home, the witnesses' names and faces, the news, the lanterns and stars, the
+  knots, the cards, the bar of seasons, and the eulogy's opening, counts, dates, lists, big days,
+  who stopped asking, tributes, prices and seasons at home. going_home.tests has rule 18's picture.
 - **Rule 14.** story/pasts.tests has a fingerprint of the seasons and eulogies of 300 lives, taken
-  before there were big days, and another of 2,000 lives with them.
+  before there were big days, another of 2,000 lives with them, and a third of 500 that can go home.
 - **That a choice's mark fits its words.** story/readings.tests lists what all 156 choices read as,
   so a test fails if one is added, reworded or marked differently. It's one reader's judgment.
 - **That the prose fits its staging.** story/staging.tests quotes the words that put each of a
@@ -195,7 +208,8 @@ So adding, reordering or recasting a scene would rewrite saved lives, and so wou
 eulogy quotes. Rule 14 forbids that, and pasts.tests is there to catch it. Make such a change as big
 days were made: the step `start_asking` marks where they begin in a life, and the steps before it
 are replayed the old way. A build from before big days can't read a life that has this step, and
-offers a fresh start.
+offers a fresh start. Going home needed no such mark, since it's a step of its own that no older
+life has. A build from before it likewise can't read a life that has gone home.
 
 In the builder, picking another vow's action trades the two. Only the action that a list is left on
 counts, so arrowing through it leaves the other vows alone.
