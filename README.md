@@ -107,55 +107,61 @@ The first three are the brief's.
 
 ## What's proved
 
-These hold for any vows and any run of days. The claims are in site/src/rules,
-site/src/story and app.stet.
+These hold for any vows and any run of days. The claims are in site/src/rules, site/src/story and
+app.stet.
+
+The proofs cover what the game works out, and stop short of the page. These are only tested:
+
+- What the page shows, which step each button takes, and saving and reloading.
+- When each circumstance holds, and which action each choice counts as.
+- Which words go with each plan and each big day.
+- Which doors a season has, and so whether a conflict or a big day ever comes up.
+- Counting a stake's passes, and so when it's the last time of asking and who stops asking.
+
+Within those bounds:
 
 - **Rule 1.** Every plan rests on a vow that you swore. It dates from a day on which its maker was
-  present, the vow's circumstance held, and you passed up a way to break it.
-- **Rule 2.** `is_conflict` is true just when every choice breaks a vow, and no life gets through a
-  conflict without breaking one. The search for a conflict finds one if any of its candidates is,
-  and takes the one whose gentlest way disturbs most plans.
-- **Rule 3.** A day disturbs each standing plan whose vow it breaks, and changes no other. Those are
-  the same plans that `at_risk` lists beforehand. A choice breaks one vow at most.
+  present, the vow's circumstance held, and you could have broken it but didn't.
+- **Rule 2.** A scene counts as a conflict just when every choice breaks a vow, and nobody gets
+  through one without breaking a vow. If any scene that the story considers is a conflict, it picks
+  one: the one whose gentlest choice disturbs the most plans.
+- **Rule 3.** Breaking a vow disturbs each plan that stands on it, and changes no other. They're the
+  same plans that are worked out for the warning. A choice breaks one vow at most.
 - **Rule 4.** A neighbor has a habit just when they've seen the vow kept since its last break, and a
   stake just when they've seen that twice. Nobody holds the same plan twice at once.
 - **Rule 5.** Outside its circumstance, no choice keeps a vow or breaks it.
-- **Rule 8.** A big day is the scene that was written for its stake, with the maker there and the
-  circumstance holding. One way has a price and does no deed, and the other does the vow's deed.
-- **Rule 9.** `who_asks` picks two stakes at most, of different neighbors, and leaves no other
-  neighbor's due stake out while it has room. Counting the passes, the order, and which seasons give
-  those stakes doors are only tested.
-- **Rule 10.** Every big day that's offered is for a stake that stands then, and hasn't played one.
-  No life plays two for the same stake.
-- **Rule 11.** Making a choice passes over just the other stakes that had doors, and going home
-  passes over all that had doors. No step changes a plan unless you do the very deed that its vow is
-  about, so a pass never does.
-- **Rule 12.** A stake has come good just when its vow was kept on its own big day, while that try
-  at it stood.
+- **Rule 8.** On a big day, the maker is there and the vow's circumstance holds. One choice keeps
+  the vow at a price, and the other breaks it.
+- **Rule 9.** At most two due stakes are picked to ask, and never two of one neighbor's. While
+  there's room, no neighbor with a due stake is left out. Who goes first is only tested.
+- **Rule 10.** A big day is offered only for a stake that stands, and whose big day hasn't been
+  played. No life plays the same one twice.
+- **Rule 11.** When you take a door and make a choice, just the other stakes that had doors are
+  passed over. If you go home instead, all that had doors are. A pass changes no plan. That nobody
+  is passed over in a season without doors, such as a conflict, is only tested.
+- **Rule 12.** A stake has come good just when you kept its vow on its own big day, and it hasn't
+  been made anew since.
 - **Rule 15.** You can go home from a scene just when it's in the first fifteen seasons and one of
   its choices breaks no vow.
 - **Rule 16.** Going home takes one season. Every vow has been kept and broken as often as before,
-  the plans are the same, and the same ones have come good. That the eulogy gives it no price is
-  only tested.
+  the plans are the same, and the same ones have come good. That it has no price is only tested.
 - **Rule 17.** A big day that you went home from doesn't count as played, and its maker is passed
   over. That no other scene comes again is only tested.
-- **The steps.** A door leads to the scene that it offered. The day that's lived is that scene with
-  the choice that you made, or with none if you went home, and no other step touches a plan or
-  leaves the scene. Going on from a day's news leads to the eulogy just when that day was the
-  sixteenth.
-- **Leaving.** `start_over` is called only after a yes in a dialog. That the yes was about the same
-  life, and that nothing else overwrites one, is only tested.
-- **The eulogy.** Each vow has a passage, which names every plan that ever rested on it. One list
-  has just those that stand at the end, and another has just those that fell and weren't made again.
-  A neighbor gives a tribute just if their stake still stands. Each big day that was played has one
-  sentence, in order. Nobody is said to have stopped asking if you played that big day, or never
-  passed it over. That the sentence has the right date and way, and that just those who were passed
-  over twice are named, are only tested. If you ever went home, the last paragraph but one gives
-  just those seasons, in order. How a season and a list are worded is only tested.
+- **Moving through the story.** A door leads to the scene that it offered. The only ways out of a
+  scene are to make one of its choices or to go home, and that's what is recorded for the season.
+  Nothing else changes a plan. The eulogy follows the sixteenth season's news.
+- **Leaving.** "Start over" and "Live another life" forget a life only after a yes in a dialog. That
+  the yes was about the same life, and that nothing else overwrites one, is only tested.
+- **The eulogy's plans.** Under each vow, it names every plan that ever rested on it. One list has
+  just those that stand at the end, and another just those that fell and weren't made again. A
+  neighbor gives a tribute just when their stake stands at the end.
+- **The eulogy's seasons (rules 13 and 19).** Each big day that was played has one sentence, in
+  order. Nobody is said to have stopped asking about a big day that you played, or never passed
+  over. If you ever went home, the last paragraph but one gives just those seasons, in order.
 
-The proofs stop at values: none says what the page draws, or what a piece of prose means. They take
-as given when each circumstance holds, which deed each choice is marked with, and which words go
-with each plan. Those are tested.
+The rest of the eulogy is only tested: its opening, counts and prices, the dates of breaks and big
+days, whether a big day is told as kept or broken, how lists and seasons are worded, and all of the
+copied text.
 
 ## What's checked at run time
 
