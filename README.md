@@ -13,13 +13,6 @@ been tried in Chromium.
     stet prove          # proves the claims
     stet release        # writes the site to site/dist
 
-## Open question for the owner
-
-- **Should there be a way home from a conflict?** You asked for one in every scene but the flood.
-  But the brief says that a scene is a conflict only when every available action breaks a vow, and
-  going home breaks none. So the brief's rule was kept, and a conflict has no way home. To give it
-  one, either that rule has to leave going home out, or those scenes have to stop being conflicts.
-
 ## How to play
 
 Build three vows from six actions and six circumstances. A life is sixteen seasons. In most of them
@@ -82,7 +75,7 @@ The first three are the brief's.
 ### Going home
 
 15. Below its choices, a scene has a quieter way, "Turn round and go home", even if it tests no vow.
-    The flood doesn't, and by rule 2 nor does a conflict.
+    The flood doesn't. **A conflict has no way home,** since that would be a way that breaks no vow.
 16. Going home takes the season, and has no price. **It never counts as keeping a vow, or as
     breaking one. It makes no plan, disturbs none, and makes none come good.**
 17. A scene that you went home from doesn't come again, unless it's a big day. That one hasn't been
