@@ -108,3 +108,21 @@ pub fn win_bi_back(tab: BrowserTab) {
     go_on(tab)
   }
 }
+
+pub const thus_vows = `[{"deed":"lie"},{"deed":"hurry"},{"deed":"shout"}]`
+
+// The door and the way that Thu took in each season, with seed 0. Some seasons have no doors.
+const thus_ways: List<(Int?, Int)> = [
+  (0, 0), (0, 0), (0, 1), (0, 1), (2, 1), (none, 1), (4, 1), (1, 0),
+  (0, 1), (none, 0), (0, 1), (2, 1), (none, 0), (0, 1), (0, 0), (none, 1),
+]
+
+// The steps of Thu's first seasons. After six, Bi and Mr. Quang are asking.
+pub fn thus_steps(seasons: Size) -> Text {
+  steps = thus_ways[..seasons].map(((door, way)) => {
+    visit = door.map(index => "\{\"visit\":{index}\},") else ""
+    ",{visit}\{\"choose\":{way}\},\"go_on\""
+  })
+
+  "[\"start_asking\"{steps.join("")}]"
+}

@@ -1,0 +1,41 @@
+// Where a click or a tap on the picture leads. These aim at a point, so it's the browser that says
+// what was hit.
+import test_tabs { css, open_blank_tab }
+import ../player { saved_life, thus_steps, thus_vows }
+
+with test_tabs
+
+test "a neighbor who's asking leads to their gold door, and each bubble to its own" {
+  set_time_limit(120s)
+  is_phone = each(false, true)
+  tab = open_blank_tab()
+  if is_phone {
+    tab.add_touch_screen()
+    tab.resize(390, 800)
+  }
+
+  tab.set_frame_rate(2)
+  for (what, x, y, title) in [
+    ("Bi", 860.0, 515.0, "The packed bag"),
+    ("just beside Bi", 890.0, 515.0, "The packed bag"),
+    ("her gold bubble", 860.0, 368.0, "The packed bag"),
+    ("her white bubble", 860.0, 432.0, "The photograph"),
+    ("Mr. Quang", 268.0, 505.0, "The dropped screw"),
+    ("his white bubble", 268.0, 432.0, "The pills in the clock"),
+    ("Dr. Hanh", 712.0, 505.0, "The form"),
+    ("Mai", 416.0, 505.0, "Where will you go?"),
+  ] {
+    tab.store(:local, "life", saved_life(vows: thus_vows, seed: 0, steps: thus_steps(6)))
+    tab.visit("/")
+    if is_phone {
+      tab.finger_down(css(".street"), x, y)
+      tab.finger_up()
+    } else {
+      tab.point_at(css(".street"), x, y)
+      tab.pointer_down()
+      tab.pointer_up()
+    }
+
+    expect (what, tab.texts(css("h2"))[0]) == (what, title)
+  }
+}
