@@ -1,0 +1,123 @@
+// Drives the built page in Chromium, on the real clock, for the scripts beside this file. Stet's own
+// page tests can't look at the page in the middle of an animation, or in a contrast theme.
+import { spawn } from "node:child_process"
+import { mkdtempSync, readFileSync, rmSync } from "node:fs"
+import { createServer } from "node:http"
+import { tmpdir } from "node:os"
+import { extname, join } from "node:path"
+
+const types = { ".html": "text/html", ".js": "text/javascript", ".css": "text/css", ".svg": "image/svg+xml" }
+
+// The door and the way that Thu took in each season, as in site/src/player.tests.
+const thusWays = "0:0 0:0 0:1 0:1 2:1 1 4:1 1:0 0:1 0 0:1 2:1 0 0:1 0:0 1".split(" ")
+
+// Thu's life as the browser stores it, after some seasons and then some more steps.
+export function thuAfter(seasons, ...more) {
+  const steps = thusWays.slice(0, seasons).flatMap(day => {
+    const [way, door] = day.split(":").map(Number).reverse()
+    return [...(door === undefined ? [] : [{ visit: door }]), { choose: way }, "go_on"]
+  })
+  const vows = [{ deed: "lie" }, { deed: "hurry" }, { deed: "shout" }]
+  return JSON.stringify({ game: { name: "Thu", vows, seed: 0, steps: ["start_asking", ...steps, ...more] } })
+}
+
+function serveSite() {
+  const server = createServer((request, response) => {
+    const path = new URL(request.url, "http://site").pathname.replace(/^\/$/, "/index.html")
+    try {
+      const body = readFileSync(join(process.env.SITE, path))
+      response.writeHead(200, { "content-type": types[extname(path)] ?? "text/plain" }).end(body)
+    } catch {
+      response.writeHead(404).end()
+    }
+  })
+  return new Promise(resolve => server.listen(0, "127.0.0.1", () => resolve(server)))
+}
+
+// Chromium's own protocol, which is JSON over a pair of pipes.
+function connect(chromium) {
+  const waiting = new Map()
+  let count = 0, unread = ""
+  chromium.stdio[4].setEncoding("utf8").on("data", chunk => {
+    const messages = (unread + chunk).split("\0")
+    unread = messages.pop()
+    for (const message of messages.map(it => JSON.parse(it))) waiting.get(message.id)?.(message)
+  })
+  return (method, params = {}, sessionId) => new Promise((resolve, reject) => {
+    waiting.set(++count, ({ result, error }) => error ? reject(Error(error.message)) : resolve(result))
+    chromium.stdio[3].write(JSON.stringify({ id: count, method, params, sessionId }) + "\0")
+  })
+}
+
+class Tab {
+  constructor(send) { this.send = send }
+
+  // Calls a function in the page, and waits for its result.
+  async run(code, ...values) {
+    const expression = `(${code})(...${JSON.stringify(values)})`
+    const answer = await this.send("Runtime.evaluate", { expression, awaitPromise: true, returnByValue: true })
+    if (answer.exceptionDetails) throw Error(answer.exceptionDetails.exception.description)
+    return answer.result.value
+  }
+
+  drawn() { return this.run(() => new Promise(done => requestAnimationFrame(() => requestAnimationFrame(done)))) }
+
+  // Skips to the end of whatever is fading or sliding into place.
+  async settle() {
+    await this.drawn()
+    await this.run(() => document.getAnimations()
+      .filter(it => it.effect.getComputedTiming().endTime < Infinity)
+      .forEach(it => it.finish()))
+  }
+
+  // Shows a saved life, as if another tab had just saved it.
+  async show(life) {
+    await this.run(life => {
+      localStorage.life = life
+      dispatchEvent(new StorageEvent("storage", { key: "life", newValue: life, storageArea: localStorage }))
+    }, life)
+    await this.settle()
+  }
+
+  async press(selector) {
+    await this.run(selector => document.querySelector(selector).click(), selector)
+    await this.drawn()
+  }
+
+  async clickAt({ x, y }) {
+    for (const type of ["mousePressed", "mouseReleased"]) {
+      await this.send("Input.dispatchMouseEvent", { type, x, y, button: "left", clickCount: 1 })
+    }
+    await this.drawn()
+  }
+}
+
+// Opens the page, and gives `script` the tab and a way to report what's wrong.
+export async function inChromium(script) {
+  const [server, profile] = [await serveSite(), mkdtempSync(join(tmpdir(), "lane-"))]
+  const flags = ["--headless", "--no-sandbox", "--remote-debugging-pipe", `--user-data-dir=${profile}`]
+  const chromium = spawn(process.env.CHROME_PATH || process.env.CHROME || "chromium", flags, {
+    stdio: ["ignore", "ignore", "ignore", "pipe", "pipe"],
+    timeout: 300_000,
+  })
+  const [call, closed] = [connect(chromium), new Promise(done => chromium.on("close", done))]
+  server.unref()
+
+  try {
+    const { targetId } = await call("Target.createTarget", { url: "about:blank" })
+    const { sessionId } = await call("Target.attachToTarget", { targetId, flatten: true })
+    const tab = new Tab((method, params) => call(method, params, sessionId))
+    await tab.send("Emulation.setDeviceMetricsOverride", { width: 1280, height: 800, deviceScaleFactor: 1, mobile: false })
+    await tab.send("Page.navigate", { url: `http://127.0.0.1:${server.address().port}/` })
+    while (!await tab.run(() => !!document.querySelector(".street"))) await tab.drawn()
+
+    await script(tab, fault => {
+      console.error(fault)
+      process.exitCode = 1
+    })
+  } finally {
+    call("Browser.close")
+    await closed
+    rmSync(profile, { recursive: true, force: true, maxRetries: 5 })
+  }
+}
