@@ -27,6 +27,10 @@ and the page asks before it forgets one.
 A neighbor who has staked something on a vow comes to ask you to that plan's big day. Their door is
 gold, and their bubble has a question mark. Keep the vow there, and their lantern becomes a star.
 
+In the picture, each bubble leads to its own door. **A click or tap on a neighbor who's asking takes
+their gold door, and never passes them over,** even while they're walking home. So does one on the
+doorway around them. One on anyone else takes the usual door at their house, if it has one.
+
 ## The rules
 
 The first three are the brief's.

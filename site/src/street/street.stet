@@ -24,24 +24,6 @@ pub view Street(tableau: Tableau, is_moving: Bool, on.visit: Size) {
     for position, vow in tableau.life.vows key position {
       <cords.Cord life={tableau.life} position={position} is_snapped={tableau.is_snapped(vow)}/>
     }
-    for neighbor in Neighbor.all {
-      <g
-        class="neighbor"
-        class.is-indoors={not tableau.is_outdoors(neighbor)}
-        style.translate="{tableau.x_of(neighbor)}px {layout.curb - 10}px"
-        role="img"
-        tabindex="0"
-        aria-label={neighbor.called}
-        data-tip="{neighbor.called}. {neighbor.about}"
-      >
-        <Person neighbor={neighbor}/>
-      </g>
-    }
-    if tableau.is_flooded {
-      <backdrop.Flood/>
-    } else {
-      <Traffic trust={tableau.trust()} is_moving={is_moving} has_walker={not tableau.is_funeral}/>
-    }
     for index, offer in tableau.invitations key offer.scene.title {
       host = offer.scene.host()
       <Beckoning
@@ -50,6 +32,33 @@ pub view Street(tableau: Tableau, is_moving: Bool, on.visit: Size) {
         is_upstairs={tableau.invitations[..index].any(other => other.scene.host() == host)}
         on.pick={on.visit(index)}
       />
+    }
+    // The neighbors go in front of the doors, since one who's asking may be passing another's.
+    for neighbor in Neighbor.all {
+      gold_door = tableau.invitations.find_where(offer => offer.stake?.neighbor == neighbor)
+      <g
+        role="presentation"
+        on.click={if gold_door is some(index) and event.click_count <= 1 { on.visit(index) }}
+      >
+        <g
+          class="neighbor"
+          class.is-asking={gold_door is not none}
+          class.has-door={tableau.invitations.any(offer => offer.scene.host() == neighbor)}
+          class.is-indoors={not tableau.is_outdoors(neighbor)}
+          style.translate="{tableau.x_of(neighbor)}px {layout.curb - 10}px"
+          role="img"
+          tabindex="0"
+          aria-label={neighbor.called}
+          data-tip="{neighbor.called}. {neighbor.about}"
+        >
+          <Person neighbor={neighbor}/>
+        </g>
+      </g>
+    }
+    if tableau.is_flooded {
+      <backdrop.Flood/>
+    } else {
+      <Traffic trust={tableau.trust()} is_moving={is_moving} has_walker={not tableau.is_funeral}/>
     }
     if tableau.setting.is_raining { <backdrop.Rain/> }
   </svg>
@@ -69,7 +78,8 @@ view Scenery(is_market_day: Bool) {
 }
 
 // A shortcut for the pointer. The story's own buttons lead to the same doors. A house can have a
-// big day as well as a usual door, and then the second bubble goes above the first.
+// big day as well as a usual door. Then the second bubble goes above the first, and takes over the
+// doorway below it, so that a near miss of whoever is asking doesn't pass them over.
 view Beckoning(host: Neighbor, is_asking: Bool, is_upstairs: Bool, on.pick) {
   <g
     class="beckoning"
@@ -85,6 +95,9 @@ view Beckoning(host: Neighbor, is_asking: Bool, is_upstairs: Bool, on.pick) {
       height={if is_upstairs { 60 } else { 135 }}
       fill="transparent"
     />
+    if is_upstairs {
+      <rect x="-50" y="60" width="100" height="85" fill="transparent"/>
+    }
     <g class="bubble">
       <path d="M -14 -40 h 28 a 14 14 0 0 1 0 28 h -7 l -7 10 l -7 -10 h -7 a 14 14 0 0 1 0 -28"/>
       if is_asking {
