@@ -15,10 +15,10 @@ pub fn first_ways() -> Text {
   "[{List.filled(16, Text(`{"visit":0},{"choose":0},"go_on"`)).join(",")}]"
 }
 
-// Opens the page at the start of a life whose story is always the same.
-pub fn open_life(vows: Str = usual_vows, seed: Int = 7) -> BrowserTab {
+// Opens the page on a life whose story is always the same.
+pub fn open_life(vows: Str = usual_vows, seed: Int = 7, steps: Str = "[]") -> BrowserTab {
   tab = open_tab("/")
-  tab.store(:local, "life", saved_life(vows: vows, seed: seed))
+  tab.store(:local, "life", saved_life(vows: vows, seed: seed, steps: steps))
   tab
 }
 

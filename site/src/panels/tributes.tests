@@ -1,0 +1,101 @@
+// The tributes that Thu is given, in lives that end before and after they were revised.
+import test_tabs { BrowserTab, css }
+import ../player { go_elsewhere, go_on, open_life, pick, play, thus_steps, thus_vows }
+
+with test_tabs
+
+// As it was copied from the page, before the tributes were revised.
+const old_eulogy: Str = embed "thus_old_eulogy.txt"
+
+const seasons: List<(Text, Text)> = [
+  ("The foot", "Wait for a pause, and mention it"),
+  ("The new soup", "Tell her it's dreadful"),
+  ("The broken pot", "Clear the cat's name"),
+  ("Your father's watch", "Tell him about the umbrellas"),
+  ("The jasmine", "Let her know"),
+  ("The inspector", "“WELCOME, INSPECTOR!”"),
+  ("The dropped screw", "Tell him that they've gone"),
+  ("The form", "Mention the summer"),
+  ("Drink if it's true", "Leave the cup"),
+  ("The kite", "Run for her"),
+  ("The ferry", "Wait for the next"),
+  ("The closed bridge", "Take the long way"),
+  ("The cake", "Dash for the kitchen"),
+  ("The block of ice", "Walk past the cup"),
+  ("The wrong kettle", "Turn your cup over"),
+  ("The flood", "Run for the crowbar"),
+]
+
+fn open_thu(steps: Str) -> BrowserTab { open_life(vows: thus_vows, seed: 0, steps: steps) }
+
+// The eulogy as it's copied, which has to have all that's shown.
+fn eulogy(tab: BrowserTab) -> Text {
+  tab.click("Copy the eulogy")
+  copied = tab.copied() else panic("nothing was copied")
+  expect tab.texts(css(".eulogy :is(p:not(.dateline), blockquote)")).all(it => copied.contains(it))
+  copied
+}
+
+fn tributes_on_lying(tab: BrowserTab) -> List<Text> {
+  tab.texts(css(".eulogy section:first-of-type blockquote"))
+}
+
+fn expect_revised(tab: BrowserTab) {
+  [_, quang, _, duc, _, bi] = tributes_on_lying(tab) else panic("there aren't six tributes")
+  expect quang.contains("let me down") and not quang.contains("every month you said not yet")
+  expect not bi.contains("You said it wasn't because of me") and not duc.contains("He is now")
+
+  told = eulogy(tab)
+  (lines, old_lines) = (told.lines(), old_eulogy.lines())
+  expect lines.size == old_lines.size
+  expect lines.filter(line => not old_lines.has(line)) == [
+    "Mr. Quang, on his last years at the bench: “{quang}”",
+    "Duc, on his clean slate: “{duc}”",
+    "Bi, on her big question: “{bi}”",
+  ]
+
+  tab.reload()
+  expect eulogy(tab) == told
+}
+
+test "Mr. Quang owns to the day that he was let down, and nobody quotes a day that never was" {
+  set_time_limit(120s)
+  tab = open_thu("[]")
+  for (scene, choice) in seasons {
+    if tab.count(css(".invitation")) > 0 { pick(tab, scene) }
+    expect tab.texts(css("h2")) == [scene]
+    pick(tab, choice)
+    go_on(tab)
+  }
+
+  expect_revised(tab)
+}
+
+test "Bi quotes a big day that was kept, and Mr. Quang needs none to have heard “not yet”" {
+  set_time_limit(120s)
+  tab = open_thu(thus_steps(6))
+  play(tab, [("The packed bag", "Tell her that he isn't")])
+  while tab.count(css(".eulogy")) == 0 {
+    go_elsewhere(tab)
+    go_on(tab)
+  }
+
+  expect tributes_on_lying(tab).has("You said it wasn't because of me. So it wasn't.")
+  expect tributes_on_lying(tab).has(
+    "Every month I asked, and every month you said not yet. I would not have believed it from a friend."
+  )
+}
+
+test "a eulogy that was given before the tributes were revised is kept word for word" {
+  tab = open_thu(thus_steps(16))
+  expect eulogy(tab) == old_eulogy.trim()
+  tab.reload()
+  expect eulogy(tab) == old_eulogy.trim()
+}
+
+test "a life that was saved one step short of it goes on to the revised tributes" {
+  tab = open_thu(thus_steps(16).replace(`,"go_on"]`, "]"))
+  expect tab.texts(css("h2")) == ["Run for the crowbar"]
+  tab.click("Let the water go down")
+  expect_revised(tab)
+}
