@@ -74,7 +74,8 @@ The first three are the brief's.
 14. **No change may rewrite a saved life's past.** A life that was saved before there were big days
     keeps every season that it has lived, and a finished one keeps its eulogy word for word. Asking
     starts with the next doors that it shows, and no earlier season counts as a pass. Any saved life
-    has the way home from the scene that it's in, or its next one.
+    has the way home from the scene that it's in, or its next one. A life that had reached its
+    eulogy before rules 20 to 22 keeps its old tributes, and every other life gets the new ones.
 
 ### Going home
 
@@ -88,6 +89,17 @@ The first three are the brief's.
     The picture has each neighbor at their own door. In the bar of seasons it looks like a season in
     which no vow bound you, and its label says that you went home.
 19. The eulogy gives the seasons in which you went home, in order, just before its last line.
+
+### Tributes
+
+20. A neighbor gives a tribute for each stake of theirs that stands at the end. **No tribute denies a
+    big day that you played, or quotes one that you didn't,** except as rule 14 requires.
+21. If you broke the vow on that stake's big day, the tribute owns that you let them down, and that
+    they trusted you again. Each neighbor has one such tribute, whatever the vow.
+22. If you never played its big day, the tribute quotes nothing that you'd have said only there. So
+    Duc and Bi have other words for "I never tell a lie". Mr. Quang keeps his, since he hears "not
+    yet" every month. So does Mai, whose "You said I was good enough" is read as the word that got
+    her the loan, though you say it again on her big day.
 
 ## Limits
 
@@ -152,6 +164,10 @@ Within those bounds:
 - **The eulogy's plans.** Under each vow, it names every plan that ever rested on it. One list has
   just those that stand at the end, and another just those that fell and weren't made again. A
   neighbor gives a tribute just when their stake stands at the end.
+- **Which tribute is given (rules 20 to 22).** It's the forgiving one if you broke the vow on that
+  stake's big day, the one for no big day if you never played it, and otherwise the usual one. In a
+  first-edition eulogy it's always the usual one. What those tributes say, and which edition a life
+  gets, are only tested.
 - **The eulogy's seasons (rules 13 and 19).** Each big day that was played has one sentence, in
   order. Nobody is said to have stopped asking about a big day that you played, or never passed
   over. If you ever went home, the last paragraph but one gives just those seasons, in order.
@@ -176,6 +192,9 @@ builder's changes are checked as they're made.
   who stopped asking, tributes, prices and seasons at home. going_home.tests has rule 18's picture.
 - **Rule 14.** story/pasts.tests has a fingerprint of the seasons and eulogies of 300 lives, taken
   before there were big days, another of 2,000 lives with them, and a third of 500 that can go home.
+  The 2,000 have one for each edition. panels/tributes.tests has which edition a saved life gets.
+- **What the tributes say.** story/eulogy.tests takes all 36 stakes through each thing that can come
+  of a big day. It goes by phrases such as "you said", and a reader's list of what's said elsewhere.
 - **That a choice's mark fits its words.** story/readings.tests lists what all 156 choices read as,
   so a test fails if one is added, reworded or marked differently. It's one reader's judgment.
 - **That the prose fits its staging.** story/staging.tests quotes the words that put each of a
@@ -203,9 +222,10 @@ never mention them.
 | panels/ | The screens beside it |
 | game.stet, draft.stet | The saved life, and the vows that are being built |
 
-A saved life is just its vows, a seed and the steps taken, and is replayed through the rules. If
-another tab has changed the life without this one hearing of it, the next click here only catches
-up. A yes to leaving does nothing if the life has changed since the question was asked.
+A saved life is just its name, its vows, a seed, the steps taken and its eulogy's edition, and is
+replayed through the rules. If another tab has changed the life without this one hearing of it, the
+next click here only catches up. A yes to leaving does nothing if the life has changed since the
+question was asked.
 
 So adding, reordering or recasting a scene would rewrite saved lives, and so would rewording what a
 eulogy quotes. Rule 14 forbids that, and pasts.tests is there to catch it. Make such a change as big
@@ -213,6 +233,9 @@ days were made: the step `start_asking` marks where they begin in a life, and th
 are replayed the old way. A build from before big days can't read a life that has this step, and
 offers a fresh start. Going home needed no such mark, since it's a step of its own that no older
 life has. A build from before it likewise can't read a life that has gone home.
+
+To reword only the eulogy, add an `Edition`. Each step saves the newest one, so a finished life keeps
+the one that it ended in. A build from before editions skips that field, and can still read the life.
 
 In the builder, picking another vow's action trades the two. Only the action that a list is left on
 counts, so arrowing through it leaves the other vows alone.

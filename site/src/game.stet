@@ -3,9 +3,11 @@ import json { Json }
 import storage
 import widgets/dialog
 import ./rules/vows { Vows }
+import ./story/eulogy { Edition }
 import ./story/playthrough { Playthrough, Step }
 
-data Game { name: Text, vows: Vows, seed: Int, steps: List<Step> = [] }
+// Each step brings `edition` up to date, so it stays at the one in which the eulogy was given.
+data Game { name: Text, vows: Vows, seed: Int, steps: List<Step> = [], edition: Edition = :first }
 data Saved { game: Game? = none }
 Saved is Json
 
@@ -16,6 +18,7 @@ pub live current =
 
 pub live steps_taken = @store.value.game?.steps.size
 pub live name = @store.value.game?.name else ""
+pub live edition = @store.value.game?.edition else Edition.second
 
 pub fn begin(chosen_name: Str, vows: Vows) {
   seed = Random.below(1_000_000_000)
@@ -23,10 +26,13 @@ pub fn begin(chosen_name: Str, vows: Vows) {
 }
 
 pub fn advance(step: Step) {
+  if @current?.stage == :mourned { return }
+
   var next = copy @store.value
   if edit next.game is some(game) {
     if not game.steps.has(:start_asking) { game.steps.push(:start_asking) }
     game.steps.push(step)
+    game.edition = :second
   }
 
   save(next, @store.value)

@@ -9,7 +9,7 @@ import ./rules/neighbors { Neighbor }
 import ./rules/occasion { Stake }
 import ./rules/vows { Circumstance, Deed, Vow }
 import ./story/big_days { BigDay, big_day_of }
-import ./story/hopes { Hope, hope_of, tribute_for }
+import ./story/hopes { Hope, forgiving_tribute, hope_of, tribute_for, tribute_without_big_day }
 import ./story/phrases { listed }
 import ./story/readings { reading_of }
 
@@ -253,6 +253,14 @@ fn expected_record(tally: Tally) -> Text {
   "{kept} {broken} {stood}"
 }
 
+fn expected_tribute(tally: Tally, stake: Lantern) -> Text {
+  match tally.big_days.first_where(it => it.maker == stake.0)?.was_kept {
+    some(true) => tribute_for(as_plan(tally.vow, stake))
+    some(false) => forgiving_tribute(stake.0)
+    none => tribute_without_big_day(as_plan(tally.vow, stake))
+  }
+}
+
 fn check_passage(tab: BrowserTab, position: Int, tally: Tally) {
   passage = ".eulogy section:nth-of-type({position + 1})"
   expect only_text(tab, "{passage} h3") == tally.vow.sworn()
@@ -268,7 +276,7 @@ fn check_passage(tab: BrowserTab, position: Int, tally: Tally) {
   stakes = tally.standing().filter(plan => plan.1 == :stake)
   expect drawn_in(tab, passage) == stakes.map(plan => plan.0)
   expect tab.texts(css("{passage} blockquote"))
-    == stakes.map(plan => tribute_for(as_plan(tally.vow, plan)).replace("\n", " "))
+    == stakes.map(plan => expected_tribute(tally, plan).replace("\n", " "))
 }
 
 fn check_big_days_told(tab: BrowserTab, position: Int, tally: Tally) {

@@ -18,7 +18,7 @@ action copy_out(text: Text) {
 }
 
 pub view Mourning(life: Life) {
-  live speech = eulogy_for(game.name, life)
+  live speech = eulogy_for(game.name, life, game.edition)
 
   <article class="story eulogy">
     <Heading above="Read aloud at the crossing" title={@speech.title}/>

@@ -1,4 +1,5 @@
 // What the lane says about you afterwards.
+import json { Json }
 import ../rules/asking { never_answered }
 import ../rules/legacy { Legacy, legacy_of }
 import ../rules/life { Day, Life, Plan, by_house, relies }
@@ -7,8 +8,13 @@ import ../rules/occasion { Stake }
 import ../rules/vows { Deed, Vow }
 import ./big_days { big_day_of }
 import ./calendar
-import ./hopes { hope_of, subject_of, tribute_for }
+import ./hopes { forgiving_tribute, hope_of, subject_of, tribute_for, tribute_without_big_day }
 import ./phrases { listed }
+
+// A eulogy keeps the words that it was given in. The first edition's tributes took no account of
+// big days.
+pub type Edition = first | second
+pub Edition is Json
 
 pub data Tribute { key speaker: Neighbor, subject: Text, words: Text }
 
@@ -24,14 +30,14 @@ pub data Passage {
 
 pub data Eulogy { title: Text, opening: Text, passages: List<Passage>, closing: List<Text> }
 
-pub fn eulogy_for(name: Str, life: Life) -> Eulogy {
+pub fn eulogy_for(name: Str, life: Life, edition: Edition) -> Eulogy {
   claim result.passages.size == life.vows.size
   claim every i, vow in life.vows {
     told = result.passages[i]
     told.vow == vow
       and names_every_plan(told, life)
       and lists_just(told, legacy_of(life, vow))
-      and has_due_tributes(told, life)
+      and has_due_tributes(told, life, edition)
       and tells_big_days(told.big_days, life.days, vow)
       and told.unanswered == never_answered(life, vow).map(stopped_asking)
   }
@@ -41,7 +47,7 @@ pub fn eulogy_for(name: Str, life: Life) -> Eulogy {
   Eulogy {
     title: if name.is_empty() { "For our neighbor" } else { "For {name}" },
     opening: opening(life),
-    passages: life.vows.map(vow => passage(life, vow)),
+    passages: life.vows.map(vow => passage(life, vow, edition)),
     closing: closing(life),
   }
 }
@@ -74,14 +80,16 @@ spec fn lists_just(told: Passage, legacy: Legacy) -> Bool {
 }
 
 // A neighbor speaks just if their stake still stands, and then speaks of that stake.
-spec fn has_due_tributes(told: Passage, life: Life) -> Bool {
+spec fn has_due_tributes(told: Passage, life: Life, edition: Edition) -> Bool {
   are_all_due = every spoken in told.tributes {
-    any plan in life.plans { is_standing_stake(plan, told.vow) and is_about(spoken, plan) }
+    any plan in life.plans {
+      is_standing_stake(plan, told.vow) and is_about(spoken, plan, life.days, edition)
+    }
   }
 
   are_all_given = every plan in life.plans {
     if is_standing_stake(plan, told.vow) {
-      any spoken in told.tributes { is_about(spoken, plan) }
+      any spoken in told.tributes { is_about(spoken, plan, life.days, edition) }
     }
   }
 
@@ -92,8 +100,23 @@ spec fn is_standing_stake(plan: Plan, vow: Vow) -> Bool {
   plan.stands() and plan.vow == vow and plan.depth == :stake
 }
 
-spec fn is_about(spoken: Tribute, plan: Plan) -> Bool {
-  spoken.speaker == plan.neighbor and spoken.words == tribute_for(plan)
+// The words fit what came of the stake's big day, except in the first edition.
+spec fn is_about(spoken: Tribute, plan: Plan, days: [Day], edition: Edition) -> Bool {
+  stake = Stake { neighbor: plan.neighbor, vow: plan.vow }
+  was_played = any day in days { day.stake_played() == stake }
+  was_let_down = any day in days { day.stake_played() == stake and day.breaks(plan.vow) }
+
+  spoken.speaker == plan.neighbor
+    and spoken.words
+      == if edition == :first {
+        tribute_for(plan)
+      } else if was_let_down {
+        forgiving_tribute(plan.neighbor)
+      } else if was_played {
+        tribute_for(plan)
+      } else {
+        tribute_without_big_day(plan)
+      }
 }
 
 // Each of the vow's big days has the sentence for what you did then, in order, and there's no
@@ -142,11 +165,11 @@ fn opening(life: Life) -> Text {
     + "We never found out much about what you did. We knew you by what you didn't do."
 }
 
-fn passage(life: Life, vow: Vow) -> Passage {
+fn passage(life: Life, vow: Vow, edition: Edition) -> Passage {
   claim result.vow == vow
   claim names_every_plan(result, life)
   claim lists_just(result, legacy_of(life, vow))
-  claim has_due_tributes(result, life)
+  claim has_due_tributes(result, life, edition)
   claim tells_big_days(result.big_days, life.days, vow)
   claim result.unanswered == never_answered(life, vow).map(stopped_asking)
 
@@ -160,7 +183,7 @@ fn passage(life: Life, vow: Vow) -> Passage {
     paragraphs,
     big_days: big_days_told(life, vow),
     unanswered: never_answered(life, vow).map(stopped_asking),
-    tributes: tributes(standing),
+    tributes: tributes(standing, life.days, edition),
   }
 }
 
@@ -188,23 +211,38 @@ fn stopped_asking(stake: Stake) -> Text {
   "{stake.neighbor.called} stopped asking about {subject_of(stake)}."
 }
 
-fn tributes(standing: [Plan]) -> List<Tribute> {
+fn tributes(standing: [Plan], days: [Day], edition: Edition) -> List<Tribute> {
   claim every spoken in result {
-    any plan in standing { plan.depth == :stake and is_about(spoken, plan) }
+    any plan in standing {
+      plan.depth == :stake and is_about(spoken, plan, days, edition)
+    }
   }
 
   claim every plan in standing {
     if plan.depth == :stake {
-      any spoken in result { is_about(spoken, plan) }
+      any spoken in result { is_about(spoken, plan, days, edition) }
     }
   }
 
-  by_house(standing.filter(plan => plan.depth == :stake)).map(tribute)
+  by_house(standing.filter(plan => plan.depth == :stake)).map(plan => tribute(plan, days, edition))
 }
 
-fn tribute(plan: Plan) -> Tribute {
-  subject = subject_of(Stake { neighbor: plan.neighbor, vow: plan.vow })
-  Tribute { speaker: plan.neighbor, subject, words: tribute_for(plan) }
+fn tribute(plan: Plan, days: [Day], edition: Edition) -> Tribute {
+  claim is_about(result, plan, days, edition)
+
+  stake = Stake { neighbor: plan.neighbor, vow: plan.vow }
+  played = days.filter(day => day.stake_played() == stake)
+  words = if edition == :first {
+    tribute_for(plan)
+  } else if played.is_empty() {
+    tribute_without_big_day(plan)
+  } else if played.any(day => day.breaks(plan.vow)) {
+    forgiving_tribute(plan.neighbor)
+  } else {
+    tribute_for(plan)
+  }
+
+  Tribute { speaker: plan.neighbor, subject: subject_of(stake), words }
 }
 
 fn record(life: Life, vow: Vow) -> Text {

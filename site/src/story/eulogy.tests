@@ -4,7 +4,7 @@ import ../rules/occasion { Occasion }
 test "a vow that nobody saw, and one that was only broken, held nothing up" {
   var life = Life([Vow { deed: :hurry }, Vow { deed: :lie }, Vow { deed: :shout }])
   life.live_through(doing(:lie, :shout, [:bi]))
-  eulogy = eulogy_for("", life)
+  eulogy = eulogy_for("", life, :second)
   nothing = "None of us ever built anything on it. Perhaps that one was just for you."
 
   expect eulogy.title == "For our neighbor" and eulogy.closing.size == 1
@@ -19,7 +19,8 @@ test "a vow that nobody saw, and one that was only broken, held nothing up" {
 test "a season at home is told even if no price was ever paid" {
   var life = Life([Vow { deed: :hurry }, Vow { deed: :lie }, Vow { deed: :shout }])
   life.live_through(Day { ..doing(:lie, :shout, [:bi]), choice: none })
-  [at_home, _] = eulogy_for("", life).closing else panic("there aren't two closing paragraphs")
+  [at_home, _] =
+    eulogy_for("", life, :second).closing else panic("there aren't two closing paragraphs")
   expect at_home == "You stayed at home in your first autumn. We kept you a stool."
 }
 
@@ -43,7 +44,8 @@ fn tribute_after(history: History, neighbor: Neighbor, deed: Deed) -> Text {
 
   var life = Life([stake.vow, others[0], others[1]])
   for day in [seen, seen] + afterwards + [seen, seen] { life.live_through(day) }
-  [spoken] = eulogy_for("", life).passages[0].tributes else panic("there isn't just one tribute")
+  [spoken] =
+    eulogy_for("", life, :second).passages[0].tributes else panic("there isn't just one tribute")
   spoken.words.replace("\n", " ")
 }
 

@@ -3,7 +3,7 @@
 import codec
 import random
 import sha256
-import ./eulogy { eulogy_for }
+import ./eulogy { Edition, eulogy_for }
 import ./playthrough { Playthrough, Step, random_vows }
 
 // The steps of sixteen seasons, picked without looking at the story. Where the door or the way
@@ -19,7 +19,7 @@ fn blind_steps(seed: Int, doors: Size, usual_way: Size = 0) -> List<Step> {
 }
 
 // Each season's scene, setting and choice, and then the eulogy.
-fn past_of(playthrough: Playthrough) -> Text {
+fn past_of(playthrough: Playthrough, edition: Edition) -> Text {
   seasons = playthrough.life.days.map(day => {
     setting = day.occasion.setting
     weather = "{setting.hour.name} {setting.is_raining} {setting.is_market_day}"
@@ -27,11 +27,11 @@ fn past_of(playthrough: Playthrough) -> Text {
     "{day.occasion.scene.title}, {weather}, {present}: {day.choice?.label else "went home"}"
   })
 
-  "{seasons.join("\n")}\n{eulogy_for("Thu", playthrough.life).written_out()}"
+  "{seasons.join("\n")}\n{eulogy_for("Thu", playthrough.life, edition).written_out()}"
 }
 
-fn fingerprint(lives: [Playthrough]) -> Text {
-  codec.hex(sha256.sha256(lives.map(past_of).join("\n")))
+fn fingerprint(lives: [Playthrough], edition: Edition = :first) -> Text {
+  codec.hex(sha256.sha256(lives.map(it => past_of(it, edition)).join("\n")))
 }
 
 test "lives that were saved before there were big days keep their seasons and their eulogies" {
@@ -55,6 +55,8 @@ test "so do lives with big days, and those in which the asking started partway" 
   played = lives.flat_map(it => it.life.days.filter(day => day.occasion.stake is not none))
   expect Set.of(played.map(day => day.choice?.label)).size == 72
   expect fingerprint(lives) == "7fa94bfa0b5c089ad116ed6c9b5763098701e060a1713307cec8ce476c431fcb"
+  expect fingerprint(lives, edition: :second)
+    == "1c2cd8cd6d19921ac5481d7829df4088b9f7c5a2ebf843b0fd82c852a1be4585"
 }
 
 test "so do lives that went home" {

@@ -64,6 +64,10 @@ pub fn hopes_of(neighbor: Neighbor) -> Hopes {
       tribute: """
         They asked if I was honest, and you said, “He is now.” That's the nicest thing I ever heard.
         """,
+      tribute_without_big_day: """
+        There's a box on the form for someone who'll speak for you. I'd always had to leave it
+        blank.
+        """,
     }
     :hanh => Hopes {
       habit: Hope {
@@ -93,6 +97,10 @@ pub fn hopes_of(neighbor: Neighbor) -> Hopes {
         upset: "Bi stopped asking about her father.",
       },
       tribute: "You said it wasn't because of me. So it wasn't.",
+      tribute_without_big_day: """
+        I never got as far as the big one. But I asked a lot of little ones, and I still have all
+        the answers.
+        """,
     }
   }
 }
