@@ -21,6 +21,20 @@ export function thuAfter(seasons, ...more) {
   return JSON.stringify({ game: { name: "Thu", vows, seed: 0, steps: ["start_asking", ...steps, ...more] } })
 }
 
+export const middleOf = box => ({ x: box.x + box.width / 2, y: box.y + box.height / 2 })
+
+// How far apart two colors are, from 0 to 255.
+export const distance = (one, other) => Math.max(...[0, 1, 2].map(i => Math.abs(one[i] - other[i])))
+
+// How many of a box's pixels pass a test of their x and y.
+export function countIn(box, test) {
+  let count = 0
+  for (let y = Math.ceil(box.top); y < box.bottom; y++) {
+    for (let x = Math.ceil(box.left); x < box.right; x++) count += test(x, y)
+  }
+  return count
+}
+
 function serveSite() {
   const server = createServer((request, response) => {
     const path = new URL(request.url, "http://site").pathname.replace(/^\/$/, "/index.html")
@@ -82,6 +96,31 @@ class Tab {
   async press(selector) {
     await this.run(selector => document.querySelector(selector).click(), selector)
     await this.drawn()
+  }
+
+  // Where each match is, in the window.
+  boxes(selector) {
+    return this.run(selector => [...document.querySelectorAll(selector)].map(it => it.getBoundingClientRect().toJSON()), selector)
+  }
+
+  // The window as it's painted. `at(x, y)` gives a pixel's red, green and blue.
+  async picture() {
+    await this.drawn()
+    const { data } = await this.send("Page.captureScreenshot", { optimizeForSpeed: true })
+    const { width, bytes } = await this.run(async data => {
+      const image = await createImageBitmap(new Blob([Uint8Array.fromBase64(data)]))
+      const canvas = new OffscreenCanvas(image.width, image.height).getContext("2d")
+      canvas.drawImage(image, 0, 0)
+      const { buffer } = canvas.getImageData(0, 0, image.width, image.height).data
+      return { width: image.width, bytes: new Uint8Array(buffer).toBase64() }
+    }, data)
+    const pixels = Buffer.from(bytes, "base64")
+    return { at: (x, y) => pixels.subarray(4 * (Math.floor(y) * width + Math.floor(x))).subarray(0, 3) }
+  }
+
+  async pointAt({ x, y }) {
+    await this.send("Input.dispatchMouseEvent", { type: "mouseMoved", x, y })
+    await this.settle()
   }
 
   async clickAt({ x, y }) {
