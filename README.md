@@ -20,9 +20,10 @@ you choose whose door to go to, and then what to do there. If you'd sooner lose 
 the price or break your word, you can turn round and go home.
 
 Each vow is a cord over the lane, and each plan that rests on it is a lantern above its maker's
-house. Every choice says beforehand which plans it would disturb. The cards under the picture list
-the plans, and when each neighbor saw the vow kept. Your life is saved in the browser as you go,
-and the page asks before it forgets one.
+house. A habit's lantern is small and a stake's is large, whether they hang still, sway or tremble.
+Every choice says beforehand which plans it would disturb. The cards under the picture list the
+plans, and when each neighbor saw the vow kept. Your life is saved in the browser as you go, and the
+page asks before it forgets one.
 
 A neighbor who has staked something on a vow comes to ask you to that plan's big day. Their door is
 gold, and their bubble has a question mark. Keep the vow there, and their lantern becomes a star.

@@ -16,8 +16,12 @@
 .knot path { fill: none; stroke: var(--vow); stroke-width: 2.5; stroke-linecap: round }
 
 /* A lantern whose plan was disturbed hangs dark and askew. */
-.lantern { rotate: 24deg; opacity: 0.6; transition: rotate 0.9s cubic-bezier(0.3, 2.2, 0.5, 1), opacity 1.2s, scale 0.7s }
-.lantern.habit { scale: 0.62 }
+.lantern { rotate: 24deg; opacity: 0.6; transition: rotate 0.9s cubic-bezier(0.3, 2.2, 0.5, 1), opacity 1.2s }
+
+/* Its size is set on the shape inside it, since Chromium paints whatever sways without its `scale`. */
+.shape { transition: scale 0.7s }
+.habit > .shape { scale: 0.62 }
+
 .silk { fill: #57525c; transition: fill 1.2s }
 .flame { fill: #fff0b8; opacity: 0.1; transition: opacity 1.2s }
 .glow { opacity: 0; pointer-events: none; transition: opacity 1.2s }
@@ -32,7 +36,7 @@
 .is-lit .glow { opacity: 0.45 }
 .hour-night .is-lit .glow { opacity: 0.8 }
 
-@starting-style { .lantern, .lantern.habit { scale: 0 } }
+@starting-style { .lantern > .shape { scale: 0 } }
 @keyframes sway { from { transform: rotate(-3deg) } to { transform: rotate(3deg) } }
 
 /* While you consider a choice, the lanterns that it would put out tremble. */

@@ -96,16 +96,18 @@ view Lantern(plan: Plan, has_come_good: Bool) {
     aria-label={@label}
     data-tip={@label}
   >
-    <circle cy="25" r="38" class="glow" fill="url(#glow)"/>
-    <path d="M 0 0 v 9 M 0 42 v 8" class="tassel"/>
-    if has_come_good {
-      <path d={star} transform="translate(0 30)" class="silk star"/>
-      <circle cy="30" r="9" class="flame"/>
-    } else {
-      <ellipse cy="25" rx="19" ry="15.5" class="silk"/>
-      <ellipse cy="25" rx="11" ry="15.5" class="flame"/>
-      <ellipse cy="25" rx="4" ry="15.5" class="flame"/>
-      <path d="M -7 9.5 h 14 M -7 40.5 h 14" class="cap"/>
-    }
+    <g class="shape">
+      <circle cy="25" r="38" class="glow" fill="url(#glow)"/>
+      <path d="M 0 0 v 9 M 0 42 v 8" class="tassel"/>
+      if has_come_good {
+        <path d={star} transform="translate(0 30)" class="silk star"/>
+        <circle cy="30" r="9" class="flame"/>
+      } else {
+        <ellipse cy="25" rx="19" ry="15.5" class="silk"/>
+        <ellipse cy="25" rx="11" ry="15.5" class="flame"/>
+        <ellipse cy="25" rx="4" ry="15.5" class="flame"/>
+        <path d="M -7 9.5 h 14 M -7 40.5 h 14" class="cap"/>
+      }
+    </g>
   </g>
 }
