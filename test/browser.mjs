@@ -118,6 +118,13 @@ class Tab {
     return { at: (x, y) => pixels.subarray(4 * (Math.floor(y) * width + Math.floor(x))).subarray(0, 3) }
   }
 
+  // A contrast theme, "light" or "dark", or none.
+  async setContrast(theme) {
+    const features = [{ name: "forced-colors", value: "active" }, { name: "prefers-color-scheme", value: theme }]
+    await this.send("Emulation.setEmulatedMedia", { features: theme ? features : [] })
+    await this.settle()
+  }
+
   async pointAt({ x, y }) {
     await this.send("Input.dispatchMouseEvent", { type: "mouseMoved", x, y })
     await this.settle()
