@@ -25,6 +25,9 @@ Every choice says beforehand which plans it would disturb. The cards under the p
 plans, and when each neighbor saw the vow kept. Your life is saved in the browser as you go, and the
 page asks before it forgets one.
 
+The bar of seasons has a cross for each in which you broke a vow, and a dot for each other that
+you've lived. In a contrast theme they all take the text's color, and the seasons to come are hollow.
+
 A neighbor who has staked something on a vow comes to ask you to that plan's big day. Their door is
 gold, and their bubble has a question mark. Keep the vow there, and their lantern becomes a star.
 

@@ -37,6 +37,12 @@ html, body { background: var(--paper); color: var(--ink) }
   clip-path: polygon(0 18%, 18% 0, 50% 32%, 82% 0, 100% 18%, 68% 50%, 100% 82%, 82% 100%, 50% 68%, 18% 100%, 0 82%, 32% 50%);
 }
 
+/* A contrast theme keeps only its own colors, so there a season to come is hollow and a lived one is solid. */
+@media (forced-colors: active) {
+  .seasons li:not(:has(.bead)) { border: 1px solid CanvasText }
+  .bead { background: CanvasText }
+}
+
 /* The picture is as wide as it can be while it and the vows under it still fit the window. */
 .page > main {
   display: grid;
