@@ -1,0 +1,55 @@
+// A saved life that can't be read stays as it is, until the player says that it may be replaced.
+import test_tabs { BrowserTab, css, open_blank_tab, open_tab, role }
+import ./player { saved_life, thus_steps, thus_vows }
+
+with test_tabs
+
+const notice = "Your saved life couldn't be read. It may be from a newer version of the game."
+const swear = "Swear, and move in"
+
+fn thus_life() -> Text { saved_life(vows: thus_vows, seed: 0, steps: thus_steps(16)) }
+
+fn cut_short() -> Text { thus_life().first_bytes(thus_life().size - 20) }
+
+fn open_on(saved: Str?) -> BrowserTab {
+  tab = open_blank_tab()
+  tab.store(:local, "life", saved)
+  tab.visit("/")
+  tab
+}
+
+test "a life that's cut short is only replaced after a notice, a question and a yes" {
+  tab = open_on(cut_short())
+  expect tab.is_visible(notice)
+  tab.click(swear)
+  tab.click("Keep it")
+  tab.reload()
+  expect tab.stored(:local, "life") == cut_short() and tab.is_visible(notice)
+
+  tab.type("First vow's action", "turn up late")
+  tab.type("Your name (optional, for the eulogy)", "Vy")
+  tab.click(swear)
+  tab.click("Replace it")
+  for _ in 0..2 {
+    expect tab.texts(css("h2")) == ["Where will you go?"] and not tab.is_visible(notice)
+    expect tab.texts(css(".cord text"))
+      == ["I never turn up late", "I never refuse tea", "I never tell a lie"]
+    tab.reload()
+  }
+
+  expect (tab.stored(:local, "life") else "").contains(`"name":"Vy"`)
+}
+
+test "with no saved life, there's no notice and no question" {
+  tab = open_tab("/")
+  for _ in 0..2 {
+    expect not tab.is_visible(notice)
+    tab.click(swear)
+    expect tab.count(role(:dialog)) == 0 and tab.texts(css("h2")) == ["Where will you go?"]
+    tab.click("Start over")
+    tab.click("Leave")
+  }
+
+  tab.reload()
+  expect tab.is_visible(swear) and not tab.is_visible(notice)
+}
