@@ -23,7 +23,7 @@ type Moment = unheard_before_click | unheard_before_answer | heard_before_answer
 test "no click or answer touches a life that another tab has saved in the meantime" {
   (steps, control) = controls()[each(0..7)]
   moment: Moment = each(:unheard_before_click, :unheard_before_answer, :heard_before_answer)
-  other_life = saved_life(seed: 8, steps: `[{"visit":1}]`)
+  other_life = saved_life(seed: 8, steps: each(`[{"visit":1}]`, `["from_a_newer_version"]`))
   tab = open_tab("/")
   tab.store(:local, "life", steps.map(it => saved_life(steps: it)))
 

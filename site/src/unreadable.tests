@@ -53,3 +53,48 @@ test "with no saved life, there's no notice and no question" {
   tab.reload()
   expect tab.is_visible(swear) and not tab.is_visible(notice)
 }
+
+test "whatever is wrong with a saved life, nothing but a yes replaces it" {
+  saved = each(
+    cut_short(),
+    "",
+    "\{",
+    "[]",
+    thus_life().replace(`"go_on"]`, `"move_house"]`),
+    thus_life().replace(`"seed"`, `"edition":"ninth","seed"`),
+    thus_life().replace("shout", "lie"),
+    thus_life().replace(`"game"`, `"first_life"`),
+  )
+
+  is_heard = each(true, false)
+  tab = open_tab("/")
+  tab.store(:local, "life", saved, is_heard: is_heard)
+  expect tab.is_visible(notice) == is_heard
+  tab.click("Surprise me")
+  tab.click(swear)
+  tab.press("escape")
+  expect tab.stored(:local, "life") == saved and tab.is_visible(notice)
+
+  tab.click(swear)
+  tab.click("Replace it")
+  expect tab.texts(css("h2")) == ["Where will you go?"] and tab.stored(:local, "life") != saved
+}
+
+test "after a yes, the story goes on though the browser's storage is full" {
+  tab = open_on(cut_short())
+  tab.set_storage_full(true)
+  tab.click(swear)
+  tab.click("Replace it")
+  tab.click(css(".invitation:first-of-type"))
+  tab.click(css(".choice:first-of-type"))
+  expect tab.is_visible("Go on") and not tab.is_visible(notice)
+}
+
+test "a yes is only for the life that was asked about" {
+  other_life = each(saved_life(), thus_life().replace("go_on", "move_house"))
+  tab = open_on(cut_short())
+  tab.click(swear)
+  tab.store(:local, "life", other_life, is_heard: each(true, false))
+  tab.click("Replace it")
+  expect tab.stored(:local, "life") == other_life
+}
