@@ -10,6 +10,7 @@ been tried in Chromium.
 
     stet run --watch    # serves it at http://127.0.0.1:8080 (needs Node 22.15 or later)
     stet test           # runs the tests, a few of them in Chromium
+    stet test --scripts # also runs those in test/, on the built page
     stet prove          # proves the claims
     stet release        # writes the site to site/dist
 
@@ -26,7 +27,8 @@ plans, and when each neighbor saw the vow kept. Your life is saved in the browse
 page asks before it forgets one.
 
 The bar of seasons has a cross for each in which you broke a vow, and a dot for each other that
-you've lived. In a contrast theme they all take the text's color, and the seasons to come are hollow.
+you've lived. In a contrast theme they all take the text's color, and the seasons to come are
+hollow.
 
 A neighbor who has staked something on a vow comes to ask you to that plan's big day. Their door is
 gold, and their bubble has a question mark. Keep the vow there, and their lantern becomes a star.
@@ -96,14 +98,20 @@ The first three are the brief's.
 
 ### Tributes
 
-20. A neighbor gives a tribute for each stake of theirs that stands at the end. **No tribute denies a
-    big day that you played, or quotes one that you didn't,** except as rule 14 requires.
+20. A neighbor gives a tribute for each stake of theirs that stands at the end. **No tribute denies
+    a big day that you played, or quotes one that you didn't,** except as rule 14 requires.
 21. If you broke the vow on that stake's big day, the tribute owns that you let them down, and that
     they trusted you again. Each neighbor has one such tribute, whatever the vow.
 22. If you never played its big day, the tribute quotes nothing that you'd have said only there. So
     Duc and Bi have other words for "I never tell a lie". Mr. Quang keeps his, since he hears "not
     yet" every month. So does Mai, whose "You said I was good enough" is read as the word that got
     her the loan, though you say it again on her big day.
+
+### A life that can't be read
+
+23. **No saved life is replaced without your yes.** If one can't be read, the builder says so, and
+    swearing asks before it takes that life's place. Until you say yes, the saved text stays exactly
+    as it was. With no saved life, there's no notice and no question.
 
 ## Limits
 
@@ -163,8 +171,9 @@ Within those bounds:
 - **Moving through the story.** A door leads to the scene that it offered. The only ways out of a
   scene are to make one of its choices or to go home, and that's what is recorded for the season.
   Nothing else changes a plan. The eulogy follows the sixteenth season's news.
-- **Leaving.** "Start over" and "Live another life" forget a life only after a yes in a dialog. That
-  the yes was about the same life, and that nothing else overwrites one, is only tested.
+- **Leaving.** "Start over" and "Live another life" forget a life only after a yes in a dialog.
+  Nothing asks to save over a life that can't be read without such a yes either (rule 23). That the
+  yes was about the same life, and that nothing else overwrites one, is only tested.
 - **The eulogy's plans.** Under each vow, it names every plan that ever rested on it. One list has
   just those that stand at the end, and another just those that fell and weren't made again. A
   neighbor gives a tribute just when their stake stands at the end.
@@ -207,8 +216,12 @@ builder's changes are checked as they're made.
 - **That each plan has the right name,** against a list of all 72 in story/hopes.tests.
 - **That each circumstance holds when its words say.**
 - **Rule 7,** on one life for each of the 4,320 sets of vows, and on random lives.
-- Saving, replaying and reloading, a tab that has fallen behind another, double clicks, reduced
-  motion, a phone's width, and that a keyboard reaches the tooltips.
+- **Where a click on the picture leads, how large the lanterns are painted, and contrast themes.**
+  street/clicks.tests has clicks and taps at rest. The scripts in test/ look at what page tests
+  can't: people in the middle of a walk, the pixels of a running page, and forced colors, which are
+  emulated.
+- Saving, replaying and reloading, lives that can't be read, a tab that has fallen behind another,
+  double clicks, reduced motion, a phone's width, and that a keyboard reaches the tooltips.
 - That no scooter touches the walker, in ten minutes of traffic.
 
 Nothing checks the rest of the prose: that an outcome fits its choice, that a scene suits its hour
@@ -228,8 +241,8 @@ never mention them.
 
 A saved life is just its name, its vows, a seed, the steps taken and its eulogy's edition, and is
 replayed through the rules. If another tab has changed the life without this one hearing of it, the
-next click here only catches up. A yes to leaving does nothing if the life has changed since the
-question was asked.
+next click here only catches up. A yes to leaving, or to replacing a life that can't be read, does
+nothing if another life has been saved since the question was asked.
 
 So adding, reordering or recasting a scene would rewrite saved lives, and so would rewording what a
 eulogy quotes. Rule 14 forbids that, and pasts.tests is there to catch it. Make such a change as big
@@ -238,8 +251,9 @@ are replayed the old way. A build from before big days can't read a life that ha
 offers a fresh start. Going home needed no such mark, since it's a step of its own that no older
 life has. A build from before it likewise can't read a life that has gone home.
 
-To reword only the eulogy, add an `Edition`. Each step saves the newest one, so a finished life keeps
-the one that it ended in. A build from before editions skips that field, and can still read the life.
+To reword only the eulogy, add an `Edition`. Each step saves the newest one, so a finished life
+keeps the one that it ended in. A build from before editions skips that field, and can still read
+the life.
 
 In the builder, picking another vow's action trades the two. Only the action that a list is left on
 counts, so arrowing through it leaves the other vows alone.

@@ -38,6 +38,7 @@ test "a life that's cut short is only replaced after a notice, a question and a 
   }
 
   expect (tab.stored(:local, "life") else "").contains(`"name":"Vy"`)
+  expect tab.stored(:local, "life.unread") == cut_short()
 }
 
 test "with no saved life, there's no notice and no question" {
@@ -97,4 +98,12 @@ test "a yes is only for the life that was asked about" {
   tab.store(:local, "life", other_life, is_heard: each(true, false))
   tab.click("Replace it")
   expect tab.stored(:local, "life") == other_life
+}
+
+test "a tab whose life a newer version has moved on shows the notice, as a reload would" {
+  is_heard = each(true, false)
+  tab = open_on(saved_life())
+  tab.store(:local, "life", saved_life(steps: `["move_house"]`), is_heard: is_heard)
+  if not is_heard { tab.click(css(".invitation:first-of-type")) }
+  expect tab.is_visible(notice) and tab.is_visible(swear)
 }

@@ -157,10 +157,11 @@ test "nor does leaving a eulogy in a tab that has fallen behind" {
   expect tab.texts(css("h2")) == ["The crossing"]
 }
 
-test "a saved life that can't be read gives way to a fresh start" {
+test "a saved life that can't be read gives way to a fresh start, after a yes" {
   tab = open_life(vows: `[{"deed":"hurry","when":"always"}]`)
   expect tab.is_visible("Swear, and move in")
   tab.click("Swear, and move in")
+  tab.click("Replace it")
   expect tab.texts(css("h2")) == ["Where will you go?"]
 }
 

@@ -10,6 +10,11 @@ pub view Swearing() {
   var name = ""
 
   <form class="story swearing" on.submit={game.begin(unicode.trim(@name), draft.vows)}>
+    if game.is_unreadable {
+      <p class="alert warning" role="alert">
+        "Your saved life couldn't be read. It may be from a newer version of the game."
+      </p>
+    }
     <h2>"You come to Tamarind Lane with one suitcase and three vows."</h2>
     <p>
       "Keep them where people can see, and the neighbors will learn to steer around you. Then they "
