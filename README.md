@@ -125,6 +125,10 @@ The first three are the brief's.
   sings to an empty chair, and that has to be read as another concert.
 - The picture still has you walking over the crossing on a day when you went home.
 - Vows that aren't sworn yet don't outlast a reload, and nor does the name.
+- A finger can't bring up the label of a season, a lantern or a neighbor.
+- A browser that's killed can forget the last few moves.
+- A scene can deny an earlier one, as "You have never seen the sea" does after the voyage in "The
+  tonic".
 
 ## What's proved
 
