@@ -1,5 +1,5 @@
-import test_tabs { BrowserTab, css, open_tab }
-import ./player { first_ways, go_elsewhere, go_on, punctual_vows, saved_life }
+import test_tabs { BrowserTab, css, open_blank_tab, open_tab }
+import ./player { first_ways, go_elsewhere, go_home, go_on, pick, punctual_vows, saved_life }
 
 with test_tabs
 
@@ -77,4 +77,19 @@ test "an old life that was left in a scene, or on its news, passed nobody over t
   tab.reload()
   expect tab.texts(css(".dateline")) == ["Your third spring"]
   expect tab.texts(css(".plea"))[0] == "Bi is asking about her seat at the concert."
+}
+
+test "an old life's text is left as it is until its next step, which brings it up to date" {
+  saved = `{"game":{"name":"Thu","vows":[{"deed":"lie"},{"deed":"hurry"},{"deed":"shout"}],"seed":0,"steps":[{"visit":0},{"choose":0},"go_on"]}}`
+  tab = open_blank_tab()
+  tab.store(:local, "life", saved)
+  tab.visit("/")
+  expect tab.stored(:local, "life") == saved
+  tab.reload()
+  expect tab.stored(:local, "life") == saved
+
+  pick(tab, "The new soup")
+  go_home(tab)
+  expect tab.stored(:local, "life")
+    == `{"game":{"name":"Thu","vows":[{"deed":"lie","when":"always"},{"deed":"hurry","when":"always"},{"deed":"shout","when":"always"}],"seed":0,"steps":[{"visit":0},{"choose":0},"go_on","start_asking",{"visit":0},"go_home"],"edition":"second"}}`
 }

@@ -126,3 +126,8 @@ pub fn thus_steps(seasons: Size) -> Text {
 
   "[\"start_asking\"{steps.join("")}]"
 }
+
+// Opens the page on Thu's life, after its first seasons.
+pub fn thu_after(seasons: Size) -> BrowserTab {
+  open_life(vows: thus_vows, seed: 0, steps: thus_steps(seasons))
+}

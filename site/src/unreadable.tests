@@ -55,6 +55,15 @@ test "with no saved life, there's no notice and no question" {
   expect tab.is_visible(swear) and not tab.is_visible(notice)
 }
 
+test "a saved game that's null is no life either, and the builder opens as it does at first" {
+  tab = open_on(`{"game":null}`)
+  expect not tab.is_visible(notice)
+  expect tab.is_visible("These hold at any hour and in any weather. Any two of them can collide.")
+  expect tab.texts(css(".legend"))[0].starts_with("Each vow is a cord over the lane.")
+  tab.click(swear)
+  expect tab.count(role(:dialog)) == 0 and tab.texts(css("h2")) == ["Where will you go?"]
+}
+
 test "whatever is wrong with a saved life, nothing but a yes replaces it" {
   saved = each(
     cut_short(),

@@ -1,5 +1,5 @@
 import test_tabs { BrowserTab, css, open_blank_tab, open_tab, role, wait }
-import ../player { after_days }
+import ../player { after_days, thu_after }
 
 with test_tabs
 
@@ -12,6 +12,12 @@ test "the seasons show which vow was kept or broken in each" {
   expect beads == ["1", "0", "0", "0", "2", "0"] and tab.count(css(".bead")) == 6
   expect tab.attribute(css(".bead.is-broken"), "aria-label") == "Your second winter: The cake"
   expect tab.attribute(css(".seasons li:nth-child(7)"), "aria-current") == "step"
+}
+
+test "at the eulogy, no season has the ring of the present one" {
+  present = css(".seasons [aria-current=step]")
+  expect thu_after(15).count(present) == 1
+  expect thu_after(16).count(present) == 0
 }
 
 test "a life is only forgotten once you've said that you're sure" {

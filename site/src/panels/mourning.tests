@@ -1,6 +1,6 @@
 import test_tabs { BrowserTab, css, open_tab }
 import ../player {
-  after_days, before_the_concert, go_elsewhere, go_on, play, saved_life, win_bi_back,
+  after_days, before_the_concert, go_elsewhere, go_on, play, saved_life, thu_after, win_bi_back,
 }
 
 with test_tabs
@@ -73,6 +73,13 @@ test "the eulogy is copied as it's shown, and then another life can begin" {
   tab.click("Live another life")
   tab.click("Leave")
   expect tab.is_visible("Swear, and move in") and tab.count(css(".lantern")) == 0
+}
+
+test "copying the eulogy says that it has been copied" {
+  tab = thu_after(16)
+  tab.click("Copy the eulogy")
+  expect tab.is_visible("The eulogy has been copied.")
+  expect not tab.is_visible("This browser wouldn't copy it.")
 }
 
 test "a slip of the hand beside the copy button doesn't erase the eulogy" {

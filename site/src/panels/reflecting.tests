@@ -1,6 +1,6 @@
 // What comes of a big day, in the news and wherever else the stake is shown.
 import test_tabs { BrowserTab, css }
-import ../player { before_the_concert, go_elsewhere, go_on, pick, play, win_bi_back }
+import ../player { before_the_concert, go_elsewhere, go_on, pick, play, thu_after, win_bi_back }
 
 with test_tabs
 
@@ -91,4 +91,20 @@ test "the news doesn't say that a plan stands if the door you took instead broke
   go_elsewhere(tab, wanted: ":has(.vow-0)", must_break: true)
   expect tab.texts(css(".stopped-asking"))
     == ["Bi has stopped asking about her seat at the concert."]
+}
+
+test "a break has a line for each neighbor whose plans fell, and then word gets round" {
+  tab = thu_after(6)
+  pick(tab, "The dropped screw")
+  pick(tab, "Tell him that they've gone")
+  expect tab.texts(css(".broken h3")) == ["Broken I never tell a lie"]
+
+  lines = tab.texts(css(".broken li"))
+  expect lines.size == 6
+  for index, name in ["Auntie Lan", "Mr. Quang", "Mai", "Duc", "Dr. Hanh", "Bi"] {
+    expect lines[index].contains(name)
+  }
+
+  expect tab.texts(css(".broken ul + p"))
+    == ["Word gets round. Nobody will count on it again until they've seen it kept."]
 }

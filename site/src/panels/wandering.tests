@@ -1,5 +1,7 @@
 import test_tabs { BrowserTab, css }
-import ../player { before_the_concert, go_elsewhere, go_on, open_life, pick, play, win_bi_back }
+import ../player {
+  before_the_concert, go_elsewhere, go_on, open_life, pick, play, thu_after, win_bi_back,
+}
 
 with test_tabs
 
@@ -7,6 +9,24 @@ const first_time = "Bi is asking about her seat at the concert."
 const last_time = "Bi is asking about her seat at the concert. This is the last time of asking."
 
 fn pleas(tab: BrowserTab) -> List<Text> { tab.texts(css(".invitation.is-asking .plea")) }
+
+test "the line under “Where will you go?” follows how many plans stand" {
+  (seasons, date, plans, line) = each(
+    (0, "Your first autumn", 0, "Nobody knows you yet"),
+    (1, "Your first winter", 2, "One or two people have noticed"),
+    (2, "Your first spring", 5, "The lane has begun to leave a gap"),
+    (4, "Your second autumn", 9, "The lane has begun to leave a gap"),
+    (6, "Your second spring", 10, "People give directions by you now"),
+    (7, "Your second summer", 0, "Nobody is counting on you for anything"),
+    (13, "Your fourth winter", 15, "People give directions by you now"),
+    (14, "Your fourth spring", 18, "It is hard to say, these days"),
+  )
+
+  tab = thu_after(seasons)
+  expect tab.texts(css(".dateline, h2")) == [date, "Where will you go?"]
+  expect tab.count(css(".is-lit")) == plans
+  expect tab.texts(css(".story > p"))[0].starts_with(line)
+}
 
 test "a big day's door follows the usual ones, and says who's asking about what" {
   tab = before_the_concert()

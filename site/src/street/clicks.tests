@@ -1,7 +1,7 @@
 // Where a click or a tap on the picture leads. These aim at a point, so it's the browser that says
 // what was hit.
-import test_tabs { css, open_blank_tab }
-import ../player { saved_life, thus_steps, thus_vows }
+import test_tabs { css, open_blank_tab, role, wait }
+import ../player { saved_life, thu_after, thus_steps, thus_vows }
 
 with test_tabs
 
@@ -38,4 +38,14 @@ test "a neighbor who's asking leads to their gold door, and each bubble to its o
 
     expect (what, tab.texts(css("h2"))[0]) == (what, title)
   }
+}
+
+test "pointing at a neighbor who has no door, or who's asking, says who they are" {
+  set_time_limit(120s)
+  (x, tip) = each((416.0, "Mai. Up at four. Bi's mother."), (860.0, "Bi. A child. Misses nothing."))
+  tab = thu_after(6)
+  tab.set_frame_rate(2)
+  tab.point_at(css(".street"), x, 515.0)
+  wait(1s)
+  expect tab.texts(role(:tooltip)) == [tip]
 }

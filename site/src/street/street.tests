@@ -1,5 +1,5 @@
-import test_tabs { BrowserTab, css }
-import ../player { after_days, open_life, pick }
+import test_tabs { BrowserTab, css, wait }
+import ../player { after_days, open_life, pick, thu_after }
 
 with test_tabs
 
@@ -95,4 +95,26 @@ test "a big day has a bubble of its own, above any other at the same house" {
   expect tab.count(css(".beckoning")) == tab.count(css(".invitation"))
   tab.click(css(bubble))
   expect tab.texts(css("h2")) == [title]
+}
+
+test "at the eulogy, all six stand at the crossing on a dry spring night, and none is smiling" {
+  set_time_limit(120s)
+  tab = thu_after(16)
+  expect tab.count(css(".street.hour-night.season-spring.is-solemn")) == 1
+  expect tab.count(css(".is-raining, .rain")) == 0 and outdoors(tab).size == 6
+  for place, name in outdoors(tab) {
+    style = tab.attribute(css(".neighbor[aria-label='{name}']"), "style") else ""
+    expect style.contains("translate: {390 + 36 * place}px")
+  }
+}
+
+test "at the eulogy, a dashed ring crosses the road in your place" {
+  expect thu_after(14).count(css(".absence")) == 0
+  tab = thu_after(16)
+  ring = css("g:has(> .absence)")
+  before = tab.attribute(ring, "transform") else ""
+  wait(1s)
+  after = tab.attribute(ring, "transform") else ""
+  expect before != after and [before, after].all(it => it.starts_with("translate(480 "))
+  expect tab.count(css(".walker")) == 0
 }
