@@ -17,7 +17,7 @@ import ./street/tableau { Tableau, tableau_of }
 
 // No control, on any screen, forgets a life without a yes.
 claim before game.start_over(_) { dialog.confirm returned true }
-claim before game.save(_, shown) { shown.unreadable is none or dialog.confirm returned true }
+claim before game.save(_, shown) { shown is not :unreadable(_) or dialog.confirm returned true }
 
 var is_moving = not Window.matches_media("(prefers-reduced-motion: reduce)")
 

@@ -16,6 +16,8 @@ import ./phrases { listed }
 pub type Edition = first | second
 pub Edition is Json
 
+pub const newest_edition = Edition.second
+
 pub data Tribute { key speaker: Neighbor, subject: Text, words: Text }
 
 // `big_days` has a sentence for each that was played, and `unanswered` one for each stake whose
