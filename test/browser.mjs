@@ -8,17 +8,14 @@ import { extname, join } from "node:path"
 
 const types = { ".html": "text/html", ".js": "text/javascript", ".css": "text/css", ".svg": "image/svg+xml" }
 
-// The door and the way that Thu took in each season, as in site/src/player.tests.
-const thusWays = "0:0 0:0 0:1 0:1 2:1 1 4:1 1:0 0:1 0 0:1 2:1 0 0:1 0:0 1".split(" ")
+const thu = JSON.parse(readFileSync(new URL("../site/src/thu.json", import.meta.url)))
 
 // Thu's life as the browser stores it, after some seasons and then some more steps.
 export function thuAfter(seasons, ...more) {
-  const steps = thusWays.slice(0, seasons).flatMap(day => {
-    const [way, door] = day.split(":").map(Number).reverse()
-    return [...(door === undefined ? [] : [{ visit: door }]), { choose: way }, "go_on"]
-  })
-  const vows = [{ deed: "lie" }, { deed: "hurry" }, { deed: "shout" }]
-  return JSON.stringify({ game: { name: "Thu", vows, seed: 0, steps: ["start_asking", ...steps, ...more] } })
+  const steps = thu.seasons.slice(0, seasons)
+    .flatMap(({ door, way }) => [...(door === undefined ? [] : [{ visit: door }]), { choose: way }, "go_on"])
+  const { name, vows, seed } = thu
+  return JSON.stringify({ game: { name, vows, seed, steps: ["start_asking", ...steps, ...more] } })
 }
 
 export const middleOf = box => ({ x: box.x + box.width / 2, y: box.y + box.height / 2 })

@@ -177,7 +177,7 @@ test "on a phone, the widest name that can be typed fits its eulogy" {
   tab = open_tab("/")
   tab.resize(360, 700)
   tab.click("Pause the street")
-  tab.store(:local, "life", saved_life(steps: first_ways()).replace("Thu", "W".repeat(30)))
+  tab.store(:local, "life", saved_life(name: "W".repeat(30), steps: first_ways()))
   expect tab.texts(css("h2")) == ["For {"W".repeat(30)}"]
   expect not tab.overflows_horizontally(css("html"))
 }

@@ -1,5 +1,7 @@
-import test_tabs { BrowserTab, css, open_blank_tab, open_tab }
-import ./player { first_ways, go_elsewhere, go_home, go_on, pick, punctual_vows, saved_life }
+import test_tabs { css, open_tab }
+import ./player {
+  first_ways, go_elsewhere, go_home, go_on, open_life, open_on, pick, punctual_vows, saved_life,
+}
 
 with test_tabs
 
@@ -41,15 +43,8 @@ test "no click or answer touches a life that another tab has saved in the meanti
 // fourth, and is the oldest.
 const two_years = `{"visit":1},{"choose":0},"go_on",{"visit":0},{"choose":1},"go_on",{"visit":0},{"choose":1},"go_on",{"visit":2},{"choose":1},"go_on",{"visit":0},{"choose":0},"go_on",{"choose":0},"go_on",{"visit":0},{"choose":0},"go_on",{"visit":0},{"choose":1},"go_on"`
 
-fn open_old_life(more_steps: Str) -> BrowserTab {
-  tab = open_tab("/")
-  steps = "[{two_years}{more_steps}]"
-  tab.store(:local, "life", saved_life(vows: punctual_vows, seed: 0, steps: steps))
-  tab
-}
-
 test "an old life opens as it was left, and its first pass is at the doors that it then shows" {
-  tab = open_old_life("")
+  tab = open_life(vows: punctual_vows, seed: 0, steps: "[{two_years}]")
   expect tab.texts(css(".dateline")) == ["Your third autumn"]
   expect tab.texts(css(".account small"))
     == ["6 plans · kept 3 · broken 0", "8 plans · kept 3 · broken 0", "0 plans · kept 2 · broken 1"]
@@ -69,7 +64,8 @@ test "an old life opens as it was left, and its first pass is at the doors that 
 }
 
 test "an old life that was left in a scene, or on its news, passed nobody over to get there" {
-  tab = open_old_life(each(`,{"visit":0}`, `,{"visit":0},{"choose":1}`))
+  more = each(`{"visit":0}`, `{"visit":0},{"choose":1}`)
+  tab = open_life(vows: punctual_vows, seed: 0, steps: "[{two_years},{more}]")
   if tab.count(css(".choice")) > 0 { go_elsewhere(tab) }
   go_on(tab)
   go_elsewhere(tab)
@@ -81,9 +77,7 @@ test "an old life that was left in a scene, or on its news, passed nobody over t
 
 test "an old life's text is left as it is until its next step, which brings it up to date" {
   saved = `{"game":{"name":"Thu","vows":[{"deed":"lie"},{"deed":"hurry"},{"deed":"shout"}],"seed":0,"steps":[{"visit":0},{"choose":0},"go_on"]}}`
-  tab = open_blank_tab()
-  tab.store(:local, "life", saved)
-  tab.visit("/")
+  tab = open_on(saved)
   expect tab.stored(:local, "life") == saved
   tab.reload()
   expect tab.stored(:local, "life") == saved

@@ -1,8 +1,6 @@
 // Turning round and going home, as it's played on the page.
-import test_tabs { BrowserTab, css, open_tab }
-import ./player {
-  after_days, go_elsewhere, go_home, go_on, open_life, pick, play, punctual_vows, saved_life,
-}
+import test_tabs { BrowserTab, css }
+import ./player { after_days, go_elsewhere, go_home, go_on, open_life, pick, play, punctual_vows }
 
 with test_tabs
 
@@ -95,8 +93,7 @@ test "a conflict has no way home, and nor has the flood" {
 test "a life that was saved in a scene has the same choices, and the way home below them" {
   asking = each("", `"start_asking",`)
   steps = `{"visit":0},{"choose":1},"go_on",{"visit":1},{"choose":0},"go_on",{"visit":2}`
-  tab = open_tab("/")
-  tab.store(:local, "life", saved_life(steps: "[{asking}{steps}]"))
+  tab = open_life(steps: "[{asking}{steps}]")
   expect tab.texts(css(".dateline, h2")) == ["Your first spring · a wet afternoon", "The crossing"]
   expect tab.texts(css(".story button strong"))
     == ["Walk on at the same pace", "Lunge after the hat", "Turn round and go home"]

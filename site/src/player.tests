@@ -1,12 +1,17 @@
 // Ways to play the page, for its tests.
-import test_tabs { BrowserTab, css, open_tab }
+import test_tabs { BrowserTab, css, open_blank_tab }
 
 // Vows never to hurry, never to refuse tea, and never to lie in the rain.
 pub const usual_vows = `[{"deed":"hurry","when":"always"},{"deed":"refuse_tea","when":"always"},{"deed":"lie","when":"in_the_rain"}]`
 
 // A life as the browser stores it.
-pub fn saved_life(vows: Str = usual_vows, seed: Int = 7, steps: Str = "[]") -> Text {
-  "\{\"game\":\{\"name\":\"Thu\",\"vows\":{vows},\"seed\":{seed},\"steps\":{steps}\}\}"
+pub fn saved_life(
+  name: Str = "Kim",
+  vows: Str = usual_vows,
+  seed: Int = 7,
+  steps: Str = "[]",
+) -> Text {
+  "\{\"game\":\{\"name\":\"{name}\",\"vows\":{vows},\"seed\":{seed},\"steps\":{steps}\}\}"
 }
 
 // The steps of a whole life that always takes the first door and the first way. A conflict has no
@@ -15,11 +20,17 @@ pub fn first_ways() -> Text {
   "[{List.filled(16, Text(`{"visit":0},{"choose":0},"go_on"`)).join(",")}]"
 }
 
+// Opens the page in a browser that has this text saved.
+pub fn open_on(saved: Str) -> BrowserTab {
+  tab = open_blank_tab()
+  tab.store(:local, "life", saved)
+  tab.visit("/")
+  tab
+}
+
 // Opens the page on a life whose story is always the same.
 pub fn open_life(vows: Str = usual_vows, seed: Int = 7, steps: Str = "[]") -> BrowserTab {
-  tab = open_tab("/")
-  tab.store(:local, "life", saved_life(vows: vows, seed: seed, steps: steps))
-  tab
+  open_on(saved_life(vows: vows, seed: seed, steps: steps))
 }
 
 pub fn pick(tab: BrowserTab, words: Str) { tab.click(css(".option", showing: words)) }
@@ -51,7 +62,7 @@ pub fn after_days(count: Size) -> BrowserTab {
   for (door, choice) in script[..count] {
     if door is some(title) { pick(tab, title) }
     pick(tab, choice)
-    tab.click(css(".onward button"))
+    go_on(tab)
   }
 
   tab
@@ -107,27 +118,4 @@ pub fn win_bi_back(tab: BrowserTab) {
     go_elsewhere(tab, wanted: ":has(.vow-0):has([data-person=bi])")
     go_on(tab)
   }
-}
-
-pub const thus_vows = `[{"deed":"lie"},{"deed":"hurry"},{"deed":"shout"}]`
-
-// The door and the way that Thu took in each season, with seed 0. Some seasons have no doors.
-const thus_ways: List<(Int?, Int)> = [
-  (0, 0), (0, 0), (0, 1), (0, 1), (2, 1), (none, 1), (4, 1), (1, 0),
-  (0, 1), (none, 0), (0, 1), (2, 1), (none, 0), (0, 1), (0, 0), (none, 1),
-]
-
-// The steps of Thu's first seasons. After six, Bi and Mr. Quang are asking.
-pub fn thus_steps(seasons: Size) -> Text {
-  steps = thus_ways[..seasons].map(((door, way)) => {
-    visit = door.map(index => "\{\"visit\":{index}\},") else ""
-    ",{visit}\{\"choose\":{way}\},\"go_on\""
-  })
-
-  "[\"start_asking\"{steps.join("")}]"
-}
-
-// Opens the page on Thu's life, after its first seasons.
-pub fn thu_after(seasons: Size) -> BrowserTab {
-  open_life(vows: thus_vows, seed: 0, steps: thus_steps(seasons))
 }

@@ -1,22 +1,14 @@
 // A saved life that can't be read stays as it is, until the player says that it may be replaced.
-import test_tabs { BrowserTab, css, open_blank_tab, open_tab, role }
-import ./player { saved_life, thus_steps, thus_vows }
+import test_tabs { css, open_tab, role }
+import ./player { open_on, saved_life }
+import ./thu { thus_life }
 
 with test_tabs
 
 const notice = "Your saved life couldn't be read. It may be from a newer version of the game."
 const swear = "Swear, and move in"
 
-fn thus_life() -> Text { saved_life(vows: thus_vows, seed: 0, steps: thus_steps(16)) }
-
-fn cut_short() -> Text { thus_life().first_bytes(thus_life().size - 20) }
-
-fn open_on(saved: Str?) -> BrowserTab {
-  tab = open_blank_tab()
-  tab.store(:local, "life", saved)
-  tab.visit("/")
-  tab
-}
+fn cut_short() -> Text { thus_life(16).first_bytes(thus_life(16).size - 20) }
 
 test "a life that's cut short is only replaced after a notice, a question and a yes" {
   tab = open_on(cut_short())
@@ -70,10 +62,10 @@ test "whatever is wrong with a saved life, nothing but a yes replaces it" {
     "",
     "\{",
     "[]",
-    thus_life().replace(`"go_on"]`, `"move_house"]`),
-    thus_life().replace(`"seed"`, `"edition":"ninth","seed"`),
-    thus_life().replace("shout", "lie"),
-    thus_life().replace(`"game"`, `"first_life"`),
+    thus_life(16).replace(`"go_on"]`, `"move_house"]`),
+    thus_life(16).replace(`"seed"`, `"edition":"ninth","seed"`),
+    thus_life(16).replace("shout", "lie"),
+    thus_life(16).replace(`"game"`, `"first_life"`),
   )
 
   is_heard = each(true, false)
@@ -101,7 +93,7 @@ test "after a yes, the story goes on though the browser's storage is full" {
 }
 
 test "a yes is only for the life that was asked about" {
-  other_life = each(saved_life(), thus_life().replace("go_on", "move_house"))
+  other_life = each(saved_life(), thus_life(16).replace("go_on", "move_house"))
   tab = open_on(cut_short())
   tab.click(swear)
   tab.store(:local, "life", other_life, is_heard: each(true, false))

@@ -1,5 +1,6 @@
 import test_tabs { BrowserTab, css, open_blank_tab, open_tab, role, wait }
-import ../player { after_days, thu_after }
+import ../player { after_days }
+import ../thu { thu_after }
 
 with test_tabs
 

@@ -1,23 +1,18 @@
-import test_tabs { BrowserTab, css, open_tab }
+import test_tabs { BrowserTab, css }
 import ../player {
-  after_days, before_the_concert, go_elsewhere, go_on, play, saved_life, thu_after, win_bi_back,
+  after_days, before_the_concert, go_elsewhere, go_on, open_life, play, win_bi_back,
 }
+import ../thu { thu_after }
 
 with test_tabs
 
 // The script's whole life, as the page saved it before there were big days.
 const old_steps = `[{"visit":0},{"choose":1},"go_on",{"visit":1},{"choose":0},"go_on",{"visit":2},{"choose":0},"go_on",{"visit":0},{"choose":1},"go_on",{"visit":1},{"choose":0},"go_on",{"choose":0},"go_on",{"visit":0},{"choose":1},"go_on",{"visit":1},{"choose":1},"go_on",{"visit":2},{"choose":0},"go_on",{"choose":0},"go_on",{"visit":1},{"choose":1},"go_on",{"visit":2},{"choose":1},"go_on",{"choose":0},"go_on",{"visit":1},{"choose":0},"go_on",{"visit":2},{"choose":1},"go_on",{"choose":0},"go_on"]`
 
-fn finished_long_ago() -> BrowserTab {
-  tab = open_tab("/")
-  tab.store(:local, "life", saved_life(steps: old_steps))
-  tab
-}
-
 test "the eulogy tells what rested on each vow, and an old life's has nothing more" {
   is_old = each(true, false)
-  tab = if is_old { finished_long_ago() } else { after_days(16) }
-  expect tab.texts(css("h2")) == ["For Thu"]
+  tab = if is_old { open_life(steps: old_steps) } else { after_days(16) }
+  expect tab.texts(css("h2")) == ["For Kim"]
   expect tab.has_text(css(".eulogy"), "having first finished your cup")
   expect (tab.count(css(".unanswered")) == 0) == is_old
   expect tab.texts(css(".eulogy section p:not(.unanswered)")) == [
@@ -86,7 +81,7 @@ test "a slip of the hand beside the copy button doesn't erase the eulogy" {
   tab = after_days(16)
   tab.click("Live another life")
   tab.reload()
-  expect tab.texts(css("h2")) == ["For Thu"]
+  expect tab.texts(css("h2")) == ["For Kim"]
 }
 
 const sang = "In your second autumn, you walked out on first prize for kumquats to be in the front row, and Bi "

@@ -1,6 +1,7 @@
 // What comes of a big day, in the news and wherever else the stake is shown.
 import test_tabs { BrowserTab, css }
-import ../player { before_the_concert, go_elsewhere, go_on, pick, play, thu_after, win_bi_back }
+import ../player { before_the_concert, go_elsewhere, go_on, pick, play, win_bi_back }
+import ../thu { thu_after }
 
 with test_tabs
 

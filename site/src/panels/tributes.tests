@@ -1,32 +1,12 @@
 // The tributes that Thu is given, in lives that end before and after they were revised.
 import test_tabs { BrowserTab, css }
-import ../player { go_elsewhere, go_on, open_life, pick, play, thus_steps, thus_vows }
+import ../player { go_elsewhere, go_on, open_on, pick, play }
+import ../thu { thu_after, thus_life, thus_seasons, thus_steps }
 
 with test_tabs
 
 // As it was copied from the page, before the tributes were revised.
 const old_eulogy: Str = embed "thus_old_eulogy.txt"
-
-const seasons: List<(Text, Text)> = [
-  ("The foot", "Wait for a pause, and mention it"),
-  ("The new soup", "Tell her it's dreadful"),
-  ("The broken pot", "Clear the cat's name"),
-  ("Your father's watch", "Tell him about the umbrellas"),
-  ("The jasmine", "Let her know"),
-  ("The inspector", "“WELCOME, INSPECTOR!”"),
-  ("The dropped screw", "Tell him that they've gone"),
-  ("The form", "Mention the summer"),
-  ("Drink if it's true", "Leave the cup"),
-  ("The kite", "Run for her"),
-  ("The ferry", "Wait for the next"),
-  ("The closed bridge", "Take the long way"),
-  ("The cake", "Dash for the kitchen"),
-  ("The block of ice", "Walk past the cup"),
-  ("The wrong kettle", "Turn your cup over"),
-  ("The flood", "Run for the crowbar"),
-]
-
-fn open_thu(steps: Str) -> BrowserTab { open_life(vows: thus_vows, seed: 0, steps: steps) }
 
 // The eulogy as it's copied, which has to have all that's shown.
 fn eulogy(tab: BrowserTab) -> Text {
@@ -60,20 +40,21 @@ fn expect_revised(tab: BrowserTab) {
 
 test "Mr. Quang owns to the day that he was let down, and nobody quotes a day that never was" {
   set_time_limit(120s)
-  tab = open_thu("[]")
-  for (scene, choice) in seasons {
-    if tab.count(css(".invitation")) > 0 { pick(tab, scene) }
-    expect tab.texts(css("h2")) == [scene]
-    pick(tab, choice)
+  tab = thu_after(0)
+  for season in thus_seasons() {
+    if season.door is not none { pick(tab, season.scene) }
+    expect tab.texts(css("h2")) == [season.scene]
+    pick(tab, season.choice)
     go_on(tab)
   }
 
+  expect (tab.stored(:local, "life") else "").contains(thus_steps(16))
   expect_revised(tab)
 }
 
 test "Bi quotes a big day that was kept, and Mr. Quang needs none to have heard “not yet”" {
   set_time_limit(120s)
-  tab = open_thu(thus_steps(6))
+  tab = thu_after(6)
   play(tab, [("The packed bag", "Tell her that he isn't")])
   while tab.count(css(".eulogy")) == 0 {
     go_elsewhere(tab)
@@ -87,14 +68,14 @@ test "Bi quotes a big day that was kept, and Mr. Quang needs none to have heard 
 }
 
 test "a eulogy that was given before the tributes were revised is kept word for word" {
-  tab = open_thu(thus_steps(16))
+  tab = thu_after(16)
   expect eulogy(tab) == old_eulogy.trim()
   tab.reload()
   expect eulogy(tab) == old_eulogy.trim()
 }
 
 test "a life that was saved one step short of it goes on to the revised tributes" {
-  tab = open_thu(thus_steps(16).replace(`,"go_on"]`, "]"))
+  tab = open_on(thus_life(16).replace(`,"go_on"]`, "]"))
   expect tab.texts(css("h2")) == ["Run for the crowbar"]
   tab.click("Let the water go down")
   expect_revised(tab)

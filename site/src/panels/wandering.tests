@@ -1,7 +1,6 @@
 import test_tabs { BrowserTab, css }
-import ../player {
-  before_the_concert, go_elsewhere, go_on, open_life, pick, play, thu_after, win_bi_back,
-}
+import ../player { before_the_concert, go_elsewhere, go_on, open_life, pick, play, win_bi_back }
+import ../thu { thu_after }
 
 with test_tabs
 

@@ -1,7 +1,7 @@
 // Where a click or a tap on the picture leads. These aim at a point, so it's the browser that says
 // what was hit.
 import test_tabs { css, open_blank_tab, role, wait }
-import ../player { saved_life, thu_after, thus_steps, thus_vows }
+import ../thu { thu_after, thus_life }
 
 with test_tabs
 
@@ -25,7 +25,7 @@ test "a neighbor who's asking leads to their gold door, and each bubble to its o
     ("Dr. Hanh", 712.0, 505.0, "The form"),
     ("Mai", 416.0, 505.0, "Where will you go?"),
   ] {
-    tab.store(:local, "life", saved_life(vows: thus_vows, seed: 0, steps: thus_steps(6)))
+    tab.store(:local, "life", thus_life(6))
     tab.visit("/")
     if is_phone {
       tab.finger_down(css(".street"), x, y)

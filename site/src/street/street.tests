@@ -1,5 +1,6 @@
 import test_tabs { BrowserTab, css, wait }
-import ../player { after_days, open_life, pick, thu_after }
+import ../player { after_days, open_life, pick }
+import ../thu { thu_after }
 
 with test_tabs
 
