@@ -1,6 +1,7 @@
 import test_tabs { css, open_tab }
 import ./player {
-  first_ways, go_elsewhere, go_home, go_on, open_life, open_on, pick, punctual_vows, saved_life,
+  first_ways, go_elsewhere, go_home, go_on, open_life, open_on, pick, pleas, punctual_vows,
+  saved_life,
 }
 
 with test_tabs
@@ -50,7 +51,7 @@ test "an old life opens as it was left, and its first pass is at the doors that 
     == ["6 plans · kept 3 · broken 0", "8 plans · kept 3 · broken 0", "0 plans · kept 2 · broken 1"]
   expect tab.texts(css(".invitation strong"))[..4]
     == ["The ninth cup", "The inspector", "The ferry", "The concert"]
-  expect tab.texts(css(".plea"))[0] == "Bi is asking about her seat at the concert."
+  expect pleas(tab)[0] == "Bi is asking about her seat at the concert."
 
   for _ in 0..2 {
     go_elsewhere(tab)
@@ -59,7 +60,7 @@ test "an old life opens as it was left, and its first pass is at the doors that 
 
   tab.reload()
   expect tab.texts(css(".dateline")) == ["Your third spring"]
-  expect tab.texts(css(".plea"))[0]
+  expect pleas(tab)[0]
     == "Bi is asking about her seat at the concert. This is the last time of asking."
 }
 
@@ -72,7 +73,7 @@ test "an old life that was left in a scene, or on its news, passed nobody over t
   go_on(tab)
   tab.reload()
   expect tab.texts(css(".dateline")) == ["Your third spring"]
-  expect tab.texts(css(".plea"))[0] == "Bi is asking about her seat at the concert."
+  expect pleas(tab)[0] == "Bi is asking about her seat at the concert."
 }
 
 test "an old life's text is left as it is until its next step, which brings it up to date" {

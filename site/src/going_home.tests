@@ -1,6 +1,8 @@
 // Turning round and going home, as it's played on the page.
 import test_tabs { BrowserTab, css }
-import ./player { after_days, go_elsewhere, go_home, go_on, open_life, pick, play, punctual_vows }
+import ./player {
+  after_days, go_elsewhere, go_home, go_on, live_out, open_life, pick, play, pleas, punctual_vows,
+}
 
 with test_tabs
 
@@ -9,8 +11,6 @@ const corner =
 
 // All that the news says under its heading.
 fn news(tab: BrowserTab) -> List<Text> { tab.texts(css(".story > :not(hgroup, .onward)")) }
-
-fn pleas(tab: BrowserTab) -> List<Text> { tab.texts(css(".plea")) }
 
 fn is_lit(tab: BrowserTab, plan: Str) -> Bool {
   tab.count(css(".is-lit[aria-label=\"{plan}\"]")) == 1
@@ -28,11 +28,7 @@ test "going home takes the season, keeps and breaks nothing, and that scene neve
 
   go_on(tab)
   expect tab.texts(css(".dateline")) == ["Your first winter"] and tab.count(css(".invitation")) == 3
-  while tab.count(css(".eulogy")) == 0 {
-    expect not tab.texts(css(".invitation strong, h2")).has("The crossing")
-    go_elsewhere(tab)
-    go_on(tab)
-  }
+  expect not live_out(tab, noting: ".invitation strong, h2").has("The crossing")
 }
 
 test "nobody gathers, and the season looks like one in which no vow bound you" {
@@ -126,14 +122,6 @@ fn home_from_the_concert() -> BrowserTab {
   tab
 }
 
-fn live_out(tab: BrowserTab) {
-  while tab.count(css(".eulogy")) == 0 {
-    expect not pleas(tab).any(plea => plea.contains("concert"))
-    go_elsewhere(tab)
-    go_on(tab)
-  }
-}
-
 test "a big day that you went home from comes once more, and can still come good" {
   set_time_limit(120s)
   tab = home_from_the_concert()
@@ -148,7 +136,7 @@ test "a big day that you went home from comes once more, and can still come good
   expect tab.texts(css(".came-good")) == ["Bi's stake has come good: her seat at the concert."]
 
   go_on(tab)
-  live_out(tab)
+  expect not live_out(tab, noting: ".plea").any(plea => plea.contains("concert"))
   [told] = tab.texts(css(".big-day")) else panic("there isn't just one big day")
   expect told.starts_with("In your second summer, you walked out on first prize for kumquats")
 }
@@ -164,7 +152,7 @@ test "going home from it twice stops the asking, and the eulogy has no concert a
 
   go_on(tab)
   expect tab.texts(css(".dateline")) == ["Your third autumn"]
-  live_out(tab)
+  expect not live_out(tab, noting: ".plea").any(plea => plea.contains("concert"))
   passage = css(".eulogy section:first-of-type")
   expect tab.has_text(passage, "You never broke it.")
   expect tab.has_text(passage, "Bi stopped asking about her seat at the concert.")

@@ -100,6 +100,14 @@ fn check_pleas(tab: BrowserTab, asking: [Asker], tallies: [Tally]) {
   })
 }
 
+// Passes a stake over, and gives the news if its maker then stops asking.
+fn pass_over(edit tally: Tally, maker: Neighbor, is_broken: Bool) -> Text? {
+  tally.pass_over(maker)
+  if tally.times_passed(maker) < 2 { return none }
+  standing = if is_broken { "" } else { " The plan still stands." }
+  "{maker.called} has stopped asking about {tally.subject(maker)}.{standing}"
+}
+
 // Notes whose door you took and whose you passed, and checks what the news says of them.
 fn settle_askers(
   tab: BrowserTab,
@@ -119,10 +127,8 @@ fn settle_askers(
         good.push("{maker.called}'s stake has come good: {tally.subject(maker)}.")
       }
     } else {
-      tally.pass_over(maker)
-      if tally.times_passed(maker) < 2 { continue }
-      standing = if tally.is_broken_by(way, sight) { "" } else { " The plan still stands." }
-      stopped.push("{maker.called} has stopped asking about {tally.subject(maker)}.{standing}")
+      is_broken = tally.is_broken_by(way, sight)
+      if pass_over(edit tally, maker, is_broken) is some(told) { stopped.push(told) }
     }
   }
 
@@ -137,12 +143,7 @@ fn check_going_home(tab: BrowserTab, asking: [Asker], sight: Sight, edit tallies
   ]
 
   for (position, maker) in asking {
-    edit tally = tallies[position]
-    tally.pass_over(maker)
-    if tally.times_passed(maker) < 2 { continue }
-    news.push(
-      "{maker.called} has stopped asking about {tally.subject(maker)}. The plan still stands."
-    )
+    if pass_over(edit tallies[position], maker, is_broken: false) is some(told) { news.push(told) }
   }
 
   expect tab.texts(css(".story > :not(hgroup, .onward)")) == news
@@ -376,7 +377,7 @@ fn live_and_check(vows: List<Vow>, seed: Int, is_homesick: Bool = false) {
     settle_askers(tab, asking, sight.ways[chosen], sight, edit tallies)
     for edit tally in tallies { tally.note(sight.ways[chosen], sight) }
     check_cords(tab, tallies)
-    tab.click(css(".onward button"))
+    go_on(tab)
   }
 
   expect at_home.is_empty() != is_homesick

@@ -96,6 +96,25 @@ pub fn play(tab: BrowserTab, days: [(Str, Str)]) {
   }
 }
 
+// Lives to the end by the usual doors. Where it can, it takes one that's `wanted`. It returns the
+// text of whatever matched `noting` as each season began.
+pub fn live_out(tab: BrowserTab, wanted: Str = "", noting: Str = "h2") -> ignorable List<Text> {
+  var noted = List<Text>()
+  while tab.count(css(".eulogy")) == 0 {
+    noted += tab.texts(css(noting))
+    go_elsewhere(tab, wanted: wanted)
+    go_on(tab)
+  }
+
+  noted
+}
+
+// What those who are asking say, which is only ever on a gold door.
+pub fn pleas(tab: BrowserTab) -> List<Text> {
+  expect tab.count(css(".plea")) == tab.count(css(".invitation.is-asking .plea"))
+  tab.texts(css(".plea"))
+}
+
 pub const punctual_vows = `[{"deed":"be_late"},{"deed":"refuse_tea"},{"deed":"lie"}]`
 
 // The doors of your second autumn. Bi made the only stake so far in your first summer, on "I never

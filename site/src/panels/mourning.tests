@@ -1,6 +1,6 @@
 import test_tabs { BrowserTab, css }
 import ../player {
-  after_days, before_the_concert, go_elsewhere, go_on, open_life, play, win_bi_back,
+  after_days, before_the_concert, go_elsewhere, go_on, live_out, open_life, play, win_bi_back,
 }
 import ../thu { thu_after }
 
@@ -86,14 +86,6 @@ test "a slip of the hand beside the copy button doesn't erase the eulogy" {
 
 const sang = "In your second autumn, you walked out on first prize for kumquats to be in the front row, and Bi "
   + "sang her solo to you, right to the end."
-
-// Lives to the end by the usual doors. Where it can, it takes one that's `wanted`.
-fn live_out(tab: BrowserTab, wanted: Str = "") {
-  while tab.count(css(".eulogy")) == 0 {
-    go_elsewhere(tab, wanted: wanted)
-    go_on(tab)
-  }
-}
 
 fn on_first_vow(tab: BrowserTab, part: Str) -> List<Text> {
   tab.texts(css(".eulogy section:first-of-type {part}"))

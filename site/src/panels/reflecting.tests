@@ -1,6 +1,6 @@
 // What comes of a big day, in the news and wherever else the stake is shown.
 import test_tabs { BrowserTab, css }
-import ../player { before_the_concert, go_elsewhere, go_on, pick, play, win_bi_back }
+import ../player { before_the_concert, go_elsewhere, go_on, live_out, pick, play, win_bi_back }
 import ../thu { thu_after }
 
 with test_tabs
@@ -55,11 +55,7 @@ test "breaking the vow on a big day disturbs just its plans, and that day never 
   go_on(tab)
   win_bi_back(tab)
   expect tab.count(css(".invitation")) > 0
-  while tab.count(css(".eulogy")) == 0 {
-    expect not tab.has_text(css(".story"), "asking about her seat")
-    go_elsewhere(tab)
-    go_on(tab)
-  }
+  expect not live_out(tab, noting: ".story").any(story => story.contains("asking about her seat"))
 }
 
 test "a stake that has come good is marked in a warning, falls with the rest, and returns ordinary" {

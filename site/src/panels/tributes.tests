@@ -1,6 +1,6 @@
 // The tributes that Thu is given, in lives that end before and after they were revised.
 import test_tabs { BrowserTab, css }
-import ../player { go_elsewhere, go_on, open_on, pick, play }
+import ../player { go_on, live_out, open_on, pick, play }
 import ../thu { thu_after, thus_life, thus_seasons, thus_steps }
 
 with test_tabs
@@ -56,11 +56,7 @@ test "Bi quotes a big day that was kept, and Mr. Quang needs none to have heard 
   set_time_limit(120s)
   tab = thu_after(6)
   play(tab, [("The packed bag", "Tell her that he isn't")])
-  while tab.count(css(".eulogy")) == 0 {
-    go_elsewhere(tab)
-    go_on(tab)
-  }
-
+  live_out(tab)
   expect tributes_on_lying(tab).has("You said it wasn't because of me. So it wasn't.")
   expect tributes_on_lying(tab).has(
     "Every month I asked, and every month you said not yet. I would not have believed it from a friend."

@@ -1,13 +1,13 @@
-import test_tabs { BrowserTab, css }
-import ../player { before_the_concert, go_elsewhere, go_on, open_life, pick, play, win_bi_back }
+import test_tabs { css }
+import ../player {
+  before_the_concert, go_elsewhere, go_on, live_out, open_life, pick, play, pleas, win_bi_back,
+}
 import ../thu { thu_after }
 
 with test_tabs
 
 const first_time = "Bi is asking about her seat at the concert."
 const last_time = "Bi is asking about her seat at the concert. This is the last time of asking."
-
-fn pleas(tab: BrowserTab) -> List<Text> { tab.texts(css(".invitation.is-asking .plea")) }
 
 test "the line under “Where will you go?” follows how many plans stand" {
   (seasons, date, plans, line) = each(
@@ -92,12 +92,6 @@ test "a stake has no door while it's down, and starts afresh when it's made anew
   expect tab.count(css(".invitation")) > 0 and not tab.has_text(css(".story"), "concert")
 
   win_bi_back(tab)
-  var asked = List<Text>()
-  while tab.count(css(".eulogy")) == 0 {
-    asked += pleas(tab).filter(plea => plea.contains("concert"))
-    go_elsewhere(tab)
-    go_on(tab)
-  }
-
+  asked = live_out(tab, noting: ".invitation.is-asking .plea").filter(it => it.contains("concert"))
   expect asked == [first_time, last_time]
 }

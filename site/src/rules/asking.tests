@@ -1,15 +1,5 @@
-import ./examples { doing, either }
+import ./examples { calm, doing, either, gentle, honest, lived }
 import ./occasion { Choice }
-
-const calm = Vow { deed: :hurry }
-const honest = Vow { deed: :lie }
-const gentle = Vow { deed: :shout }
-
-fn lived(days: [Day]) -> Life {
-  var life = Life([calm, honest, gentle])
-  for day in days { life.live_through(day) }
-  life
-}
 
 fn on(vow: Vow, neighbor: Neighbor) -> Stake { Stake { neighbor, vow } }
 

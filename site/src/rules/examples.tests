@@ -1,9 +1,13 @@
-// Small scenes for the tests of the rules.
-import ./life { Day }
+// Small scenes and lives for the tests of the rules.
+import ./life { Day, Life }
 import ./neighbors { Neighbor }
 import ./occasion { Choice, Occasion, Scene }
 import ./setting { Setting }
-import ./vows { Deed }
+import ./vows { Deed, Vow }
+
+pub const calm = Vow { deed: :hurry }
+pub const honest = Vow { deed: :lie }
+pub const gentle = Vow { deed: :shout }
 
 // A dry afternoon on which you must do one of two things. None stands for a harmless one.
 pub fn either(first: Deed?, second: Deed?, present: List<Neighbor> = [:mai]) -> Occasion {
@@ -22,4 +26,11 @@ pub fn either(first: Deed?, second: Deed?, present: List<Neighbor> = [:mai]) -> 
 pub fn doing(taken: Deed?, instead_of: Deed?, present: List<Neighbor>) -> Day {
   occasion = either(taken, instead_of, present: present)
   Day { occasion, choice: occasion.scene.choices[0] }
+}
+
+// The life of someone who is calm and honest, and has a third vow.
+pub fn lived(days: [Day], third: Vow = gentle) -> Life {
+  var life = Life([calm, honest, third])
+  for day in days { life.live_through(day) }
+  life
 }

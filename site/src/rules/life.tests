@@ -1,15 +1,7 @@
-import ./examples { doing }
+import ./examples { calm, doing, honest, lived }
 import ./vows { Deed }
 
-const calm = Vow { deed: :hurry }
-const honest = Vow { deed: :lie }
-const gentle = Vow { deed: :shout, when: :near_a_child }
-
-fn lived(days: [Day]) -> Life {
-  var life = Life([calm, honest, gentle])
-  for day in days { life.live_through(day) }
-  life
-}
+const gentle_near_children = Vow { deed: :shout, when: :near_a_child }
 
 fn owners(plans: [Plan]) -> List<(Neighbor, Depth)> {
   plans.map(plan => (plan.neighbor, plan.depth))
@@ -42,9 +34,9 @@ test "a plan is disturbed once, and trust starts again from a habit" {
 }
 
 test "a deed done outside its circumstance disturbs nothing, and a vow isn't kept there either" {
-  life =
-    lived([doing(none, :shout, [:bi]), doing(:shout, none, [:duc]), doing(none, :shout, [:duc])])
-  expect owners(life.resting_on(gentle)) == [(:bi, :habit)]
+  days = [doing(none, :shout, [:bi]), doing(:shout, none, [:duc]), doing(none, :shout, [:duc])]
+  life = lived(days, third: gentle_near_children)
+  expect owners(life.resting_on(gentle_near_children)) == [(:bi, :habit)]
 }
 
 type Sworn = hurry | lie | shout
@@ -53,13 +45,13 @@ data Step { taken: Sworn?, instead_of: Sworn?, present: List<Neighbor> }
 fn deed_of(sworn: Sworn?) -> Deed? { Deed.from_name((try sworn).name) }
 
 test "a neighbor has a plan for each sighting since the last break, up to two" (steps: List<Step>) {
-  life =
-    lived(steps.map(step => doing(deed_of(step.taken), deed_of(step.instead_of), step.present)))
+  days = steps.map(step => doing(deed_of(step.taken), deed_of(step.instead_of), step.present))
+  life = lived(days, third: gentle_near_children)
   for vow in life.vows {
     for neighbor in Neighbor.all {
       var sightings = 0
       for step in steps {
-        if vow == gentle and not step.present.has(:bi) { continue }
+        if vow == gentle_near_children and not step.present.has(:bi) { continue }
         if deed_of(step.taken) == vow.deed {
           sightings = 0
         } else if deed_of(step.instead_of) == vow.deed and step.present.has(neighbor) {

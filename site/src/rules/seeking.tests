@@ -1,11 +1,9 @@
 import ../story/dilemmas
-import ./examples { doing, either }
+import ./examples { doing, either, lived }
 import ./vows { Circumstance, Deed, Vow, can_meet }
 
 test "the hardest conflict is the one with no cheap way out" {
-  var life = Life([Vow { deed: :hurry }, Vow { deed: :lie }, Vow { deed: :shout }])
-  life.live_through(doing(none, :hurry, [:lan, :mai, :duc, :bi]))
-  life.live_through(doing(none, :lie, [:lan]))
+  life = lived([doing(none, :hurry, [:lan, :mai, :duc, :bi]), doing(none, :lie, [:lan])])
 
   // Nothing rests on the third vow, so breaking it is a cheap way out of either of its conflicts.
   candidates = [either(:hurry, :shout), either(:hurry, :lie), either(:lie, :shout)]

@@ -1,9 +1,8 @@
-import ../rules/examples { doing }
+import ../rules/examples { doing, lived }
 import ../rules/occasion { Occasion }
 
 test "a vow that nobody saw, and one that was only broken, held nothing up" {
-  var life = Life([Vow { deed: :hurry }, Vow { deed: :lie }, Vow { deed: :shout }])
-  life.live_through(doing(:lie, :shout, [:bi]))
+  life = lived([doing(:lie, :shout, [:bi])])
   eulogy = eulogy_for("", life, :second)
   nothing = "None of us ever built anything on it. Perhaps that one was just for you."
 
@@ -17,8 +16,7 @@ test "a vow that nobody saw, and one that was only broken, held nothing up" {
 }
 
 test "a season at home is told even if no price was ever paid" {
-  var life = Life([Vow { deed: :hurry }, Vow { deed: :lie }, Vow { deed: :shout }])
-  life.live_through(Day { ..doing(:lie, :shout, [:bi]), choice: none })
+  life = lived([Day { ..doing(:lie, :shout, [:bi]), choice: none }])
   [at_home, _] =
     eulogy_for("", life, :second).closing else panic("there aren't two closing paragraphs")
   expect at_home == "You stayed at home in your first autumn. We kept you a stool."
