@@ -8,7 +8,7 @@ import { extname, join } from "node:path"
 
 const types = { ".html": "text/html", ".js": "text/javascript", ".css": "text/css", ".svg": "image/svg+xml" }
 
-const thu = JSON.parse(readFileSync(new URL("../site/src/thu.json", import.meta.url)))
+const thu = JSON.parse(readFileSync(new URL("../site/src/playing/thu.json", import.meta.url)))
 
 // Thu's life as the browser stores it, after some seasons and then some more steps.
 export function thuAfter(seasons, ...more) {

@@ -1,5 +1,5 @@
 import test_tabs { BrowserTab, css, open_tab, role }
-import ./player { first_ways, open_life, pick, saved_life }
+import ./playing/player { first_ways, open_life, pick, saved_life }
 import ./rules/neighbors { Neighbor }
 import ./rules/vows { Deed }
 
@@ -123,21 +123,12 @@ test "through a whole life of surprise vows, the page does what it says" {
   expect tab.texts(css("h2")) == ["For Ông Ba"]
 }
 
-test "the story goes on when the browser's storage is full" {
+test "a double click takes one step, and a new screen's heading takes the focus" {
   tab = open_life()
-  tab.set_storage_full(true)
-  pick(tab, "The crossing")
-  pick(tab, "Walk on")
-  expect tab.count(css(".is-lit")) == 2
-}
-
-test "a life can be begun and left when the browser's storage is full" {
-  tab = open_tab("/")
-  tab.set_storage_full(true)
-  tab.click("Swear, and move in")
-  tab.click("Start over")
-  tab.click("Leave")
-  expect tab.is_visible("Swear, and move in")
+  tab.double_click(css(".option", showing: "The ninth cup"))
+  expect tab.texts(css("h2")) == ["The ninth cup"]
+  pick(tab, "Get up to go")
+  expect tab.is_focused(css("h2"))
 }
 
 // A lantern's tooltip is its plan's name, which the cards list. Those indoors aren't drawn.

@@ -1,5 +1,5 @@
 import test_tabs { css }
-import ../player { after_days }
+import ../playing/player { after_days }
 
 with test_tabs
 

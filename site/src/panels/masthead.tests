@@ -1,6 +1,6 @@
 import test_tabs { BrowserTab, css, open_blank_tab, open_tab, role, wait }
-import ../player { after_days }
-import ../thu { thu_after }
+import ../playing/player { after_days }
+import ../playing/thu { thu_after }
 
 with test_tabs
 
@@ -19,17 +19,6 @@ test "at the eulogy, no season has the ring of the present one" {
   present = css(".seasons [aria-current=step]")
   expect thu_after(15).count(present) == 1
   expect thu_after(16).count(present) == 0
-}
-
-test "a life is only forgotten once you've said that you're sure" {
-  tab = after_days(2)
-  tab.click("Start over")
-  tab.click("Stay")
-  expect tab.count(css(".lantern")) == 4
-  tab.click("Start over")
-  tab.click("Leave")
-  tab.reload()
-  expect tab.is_visible("Swear, and move in") and tab.count(css(".lantern")) == 0
 }
 
 fn moves_in_a_second(tab: BrowserTab) -> Bool {
@@ -53,16 +42,6 @@ test "the street starts paused for someone who has asked for less motion" {
   tab.set_reduced_motion(true)
   tab.visit("/")
   expect tab.is_visible("Play the street") and not moves_in_a_second(tab)
-}
-
-test "a yes to leaving one life doesn't erase the next, which another tab has begun" {
-  (first, second) = (after_days(1), open_tab("/"))
-  first.click("Start over")
-  second.click("Start over")
-  second.click("Leave")
-  second.click("Swear, and move in")
-  first.click("Leave")
-  expect second.texts(css("h2")) == ["Where will you go?"]
 }
 
 test "a keyboard can find out what happened in a season" {

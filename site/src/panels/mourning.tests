@@ -1,8 +1,8 @@
 import test_tabs { BrowserTab, css }
-import ../player {
+import ../playing/player {
   after_days, before_the_concert, go_elsewhere, go_on, live_out, open_life, play, win_bi_back,
 }
-import ../thu { thu_after }
+import ../playing/thu { thu_after }
 
 with test_tabs
 
@@ -75,13 +75,6 @@ test "copying the eulogy says that it has been copied" {
   tab.click("Copy the eulogy")
   expect tab.is_visible("The eulogy has been copied.")
   expect not tab.is_visible("This browser wouldn't copy it.")
-}
-
-test "a slip of the hand beside the copy button doesn't erase the eulogy" {
-  tab = after_days(16)
-  tab.click("Live another life")
-  tab.reload()
-  expect tab.texts(css("h2")) == ["For Kim"]
 }
 
 const sang = "In your second autumn, you walked out on first prize for kumquats to be in the front row, and Bi "

@@ -1,7 +1,9 @@
 // What comes of a big day, in the news and wherever else the stake is shown.
 import test_tabs { BrowserTab, css }
-import ../player { before_the_concert, go_elsewhere, go_on, live_out, pick, play, win_bi_back }
-import ../thu { thu_after }
+import ../playing/player {
+  before_the_concert, go_elsewhere, go_on, live_out, pick, play, win_bi_back,
+}
+import ../playing/thu { thu_after }
 
 with test_tabs
 

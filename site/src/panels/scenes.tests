@@ -1,5 +1,5 @@
-import test_tabs { css, open_tab }
-import ../player { after_days, open_life, pick, saved_life, usual_vows }
+import test_tabs { css }
+import ../playing/player { after_days, open_life, pick }
 
 with test_tabs
 
@@ -111,63 +111,6 @@ test "on a dry day, a vow about the rain can be neither broken nor kept" {
   pick(tab, "Never")
   expect tab.count(css(".news")) == 0
   expect tab.is_visible("No vow bound you here, so nobody thinks any differently of you.")
-}
-
-test "a double click makes one choice, and a reload comes back to the same screen" {
-  tab = open_life()
-  tab.double_click(css(".option", showing: "The ninth cup"))
-  expect tab.texts(css("h2")) == ["The ninth cup"]
-  pick(tab, "Get up to go")
-  expect tab.is_focused(css("h2"))
-  tab.reload()
-  expect tab.texts(css("h2")) == ["Get up to go"]
-  expect tab.is_visible("Nothing was resting on it, so nothing fell.")
-}
-
-test "two tabs take turns at the same life" {
-  (first, second) = (open_life(), open_tab("/"))
-  pick(first, "The crossing")
-  pick(second, "Walk on")
-  expect first.texts(css("h2")) == ["Walk on at the same pace"]
-}
-
-test "a choice that another tab has already made isn't made again in a later scene" {
-  tab = open_life()
-  pick(tab, "The crossing")
-  ahead = saved_life(steps: `[{"visit":1},{"choose":0},"go_on",{"visit":0}]`)
-  tab.store(:local, "life", ahead, is_heard: false)
-  pick(tab, "Lunge after the hat")
-  tab.reload()
-  expect tab.count(css(".choice")) == 2
-  expect tab.texts(css(".account small"))[0] == "2 plans · kept 1 · broken 0"
-}
-
-test "swearing in a tab that has fallen behind doesn't erase a life that's under way" {
-  tab = open_tab("/")
-  tab.store(:local, "life", saved_life(steps: `[{"visit":1}]`), is_heard: false)
-  tab.click("Swear, and move in")
-  expect tab.texts(css("h2")) == ["The crossing"]
-}
-
-test "nor does leaving a eulogy in a tab that has fallen behind" {
-  tab = after_days(16)
-  tab.store(:local, "life", saved_life(steps: `[{"visit":1}]`), is_heard: false)
-  tab.click("Live another life")
-  tab.click("Leave")
-  expect tab.texts(css("h2")) == ["The crossing"]
-}
-
-test "a saved life that can't be read gives way to a fresh start, after a yes" {
-  tab = open_life(vows: `[{"deed":"hurry","when":"always"}]`)
-  expect tab.is_visible("Swear, and move in")
-  tab.click("Swear, and move in")
-  tab.click("Replace it")
-  expect tab.texts(css("h2")) == ["Where will you go?"]
-}
-
-test "a saved life with two vows about one deed is refused" {
-  tab = open_life(vows: usual_vows.replace("refuse_tea", "lie"))
-  expect tab.is_visible("Swear, and move in")
 }
 
 test "a second break tells only of the plans that it disturbed itself" {

@@ -1,7 +1,7 @@
 // The tributes that Thu is given, in lives that end before and after they were revised.
 import test_tabs { BrowserTab, css }
-import ../player { go_on, live_out, open_on, pick, play }
-import ../thu { thu_after, thus_life, thus_seasons, thus_steps }
+import ../playing/player { go_on, live_out, open_on, pick, play }
+import ../playing/thu { thu_after, thus_life, thus_seasons, thus_steps }
 
 with test_tabs
 

@@ -1,8 +1,8 @@
 import test_tabs { css }
-import ../player {
+import ../playing/player {
   before_the_concert, go_elsewhere, go_on, live_out, open_life, pick, play, pleas, win_bi_back,
 }
-import ../thu { thu_after }
+import ../playing/thu { thu_after }
 
 with test_tabs
 

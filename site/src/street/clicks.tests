@@ -1,7 +1,7 @@
 // Where a click or a tap on the picture leads. These aim at a point, so it's the browser that says
 // what was hit.
 import test_tabs { css, open_blank_tab, role, wait }
-import ../thu { thu_after, thus_life }
+import ../playing/thu { thu_after, thus_life }
 
 with test_tabs
 

@@ -1,6 +1,6 @@
 import test_tabs { BrowserTab, css, wait }
-import ../player { after_days, open_life, pick }
-import ../thu { thu_after }
+import ../playing/player { after_days, open_life, pick }
+import ../playing/thu { thu_after }
 
 with test_tabs
 

@@ -2,16 +2,16 @@
 import json
 import random
 import test_tabs { BrowserTab, css }
+import ../rules/life { Plan }
+import ../rules/neighbors { Neighbor }
+import ../rules/occasion { Stake }
+import ../rules/vows { Circumstance, Deed, Vow }
+import ../story/big_days { BigDay, big_day_of }
+import ../story/hopes { Hope, forgiving_tribute, hope_of, tribute_for, tribute_without_big_day }
+import ../story/phrases { listed }
+import ../story/readings { reading_of }
 import ./bystander { Asker, Attended, Lantern, Sight, Tally, askers }
 import ./player { go_home, go_on, open_life }
-import ./rules/life { Plan }
-import ./rules/neighbors { Neighbor }
-import ./rules/occasion { Stake }
-import ./rules/vows { Circumstance, Deed, Vow }
-import ./story/big_days { BigDay, big_day_of }
-import ./story/hopes { Hope, forgiving_tribute, hope_of, tribute_for, tribute_without_big_day }
-import ./story/phrases { listed }
-import ./story/readings { reading_of }
 
 with test_tabs
 

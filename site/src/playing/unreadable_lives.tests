@@ -1,6 +1,6 @@
 // A saved life that can't be read stays as it is, until the player says that it may be replaced.
 import test_tabs { css, open_tab, role }
-import ./player { open_on, saved_life }
+import ./player { open_life, open_on, saved_life, usual_vows }
 import ./thu { thus_life }
 
 with test_tabs
@@ -107,4 +107,17 @@ test "a tab whose life a newer version has moved on shows the notice, as a reloa
   tab.store(:local, "life", saved_life(steps: `["move_house"]`), is_heard: is_heard)
   if not is_heard { tab.click(css(".invitation:first-of-type")) }
   expect tab.is_visible(notice) and tab.is_visible(swear)
+}
+
+test "a saved life that can't be read gives way to a fresh start, after a yes" {
+  tab = open_life(vows: `[{"deed":"hurry","when":"always"}]`)
+  expect tab.is_visible("Swear, and move in")
+  tab.click("Swear, and move in")
+  tab.click("Replace it")
+  expect tab.texts(css("h2")) == ["Where will you go?"]
+}
+
+test "a saved life with two vows about one deed is refused" {
+  tab = open_life(vows: usual_vows.replace("refuse_tea", "lie"))
+  expect tab.is_visible("Swear, and move in")
 }

@@ -1,9 +1,9 @@
 // A plain model of the rules, kept by someone who only reads the page. It uses none of the game's
 // own rules or marks, so that a slip in those can't be in both.
-import ./rules/life { Depth }
-import ./rules/neighbors { Neighbor }
-import ./rules/vows { Deed, Vow }
-import ./story/hopes { expected_name }
+import ../rules/life { Depth }
+import ../rules/neighbors { Neighbor }
+import ../rules/vows { Deed, Vow }
+import ../story/hopes { expected_name }
 
 // A scene as the page words it, with the deed that each of its choices reads as. `day` counts the
 // seasons before it.
