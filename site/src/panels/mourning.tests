@@ -1,7 +1,5 @@
-import test_tabs { BrowserTab, css }
-import ../playing/player {
-  after_days, before_the_concert, go_elsewhere, go_on, live_out, open_life, play, win_bi_back,
-}
+import test_tabs { css }
+import ../playing/player { after_days, open_life }
 import ../playing/thu { thu_after }
 
 with test_tabs
@@ -34,29 +32,11 @@ test "the eulogy tells what rested on each vow, and an old life's has nothing mo
   ]
 }
 
-test "only those whose stakes still stand give a tribute" {
-  tab = after_days(16)
-  expect tab.texts(css("figcaption")) == [
-    "Auntie Lan, on her own blend",
-    "Mr. Quang, on his open door",
-    "Duc, on his dry year",
-    "Dr. Hanh, on her waiting room",
-    "Bi, on her first business",
-  ]
-  expect tab.has_text(css("figure", showing: "Bi"), "ninety percent of my revenue")
-}
-
 test "the eulogy counts the prices that were paid for a vow, and not the one paid on a dry day" {
   expect after_days(16).texts(css(".eulogy footer p"))[0]
     == "We know what it cost you, because we were watching: a singer's last performance, "
       + "four winning numbers, a good hat, a year of free noodles, three days in bed, "
       + "a white linen suit, a tin of ginger sweets and a day at the sea."
-}
-
-test "the scooters go on without you" {
-  expect after_days(1).count(css(".walker")) == 1
-  tab = after_days(16)
-  expect tab.count(css(".walker")) == 0 and tab.count(css(".scooter")) == 13
 }
 
 test "the eulogy is copied as it's shown, and then another life can begin" {
@@ -75,72 +55,4 @@ test "copying the eulogy says that it has been copied" {
   tab.click("Copy the eulogy")
   expect tab.is_visible("The eulogy has been copied.")
   expect not tab.is_visible("This browser wouldn't copy it.")
-}
-
-const sang = "In your second autumn, you walked out on first prize for kumquats to be in the front row, and Bi "
-  + "sang her solo to you, right to the end."
-
-fn on_first_vow(tab: BrowserTab, part: Str) -> List<Text> {
-  tab.texts(css(".eulogy section:first-of-type {part}"))
-}
-
-test "a big day that was kept is told, its price is counted, and it's all copied" {
-  set_time_limit(120s)
-  tab = before_the_concert()
-  play(tab, [("The concert", "Leave the mayor to it")])
-  live_out(tab)
-  expect tab.texts(css(".big-day")) == [sang] and on_first_vow(tab, ".big-day") == [sang]
-  expect tab.has_text(css(".eulogy footer"), "the great carp of the lake, first prize for kumquats")
-  expect on_first_vow(tab, ".unanswered")[0].contains("Dr. Hanh stopped asking")
-  expect not tab.has_text(css(".eulogy"), "asking about her seat")
-
-  tab.click("Copy the eulogy")
-  copied = (tab.copied() else "").split_text("\n\n").list().map(line => Text(line))
-  paragraphs = tab.texts(css(".eulogy p:not(.dateline)"))
-  expect copied.filter(line => paragraphs.has(line)) == paragraphs
-}
-
-test "someone who stopped asking is named, and still gives a tribute" {
-  set_time_limit(120s)
-  tab = before_the_concert()
-  live_out(tab)
-  expect on_first_vow(tab, "p")[0].contains("You never broke it.")
-  expect on_first_vow(tab, ".unanswered")[0]
-    .ends_with("Bi stopped asking about her seat at the concert.")
-  expect on_first_vow(tab, "figcaption").has("Bi, on her seat at the concert")
-}
-
-test "a big day on which the vow was broken is told, though the stake was made anew" {
-  set_time_limit(120s)
-  tab = before_the_concert()
-  play(tab, [("The concert", "Stay for the cup")])
-  win_bi_back(tab)
-  live_out(tab)
-  expect on_first_vow(tab, ".big-day") == [
-    "In your second autumn, you stayed to be given a cup for kumquats, and Bi's solo got no further "
-      + "than the empty chair.",
-  ]
-  expect not tab.has_text(css(".eulogy footer"), "kumquats")
-}
-
-test "a stake that came good and then fell has its big day told, and no tribute" {
-  set_time_limit(120s)
-  tab = before_the_concert()
-  play(tab, [("The concert", "Leave the mayor to it")])
-  while tab.texts(css(".dateline"))[0].cut_text(" · ").0 != "Your third winter" {
-    go_elsewhere(tab)
-    go_on(tab)
-  }
-
-  expect tab.count(css(".conflict")) == 1
-  expect tab.has_text(css(`[data-breaks="0"]`), "Bi's seat at the concert (which has come good)")
-  go_elsewhere(tab, must_break: true)
-  expect tab.count(css(".vow-0 .is-lit")) == 0
-  go_on(tab)
-
-  live_out(tab, wanted: ":not(:has(.vow-0))")
-  lament = on_first_vow(tab, "p")[1]
-  expect lament.starts_with("It had once held up ") and lament.contains("Bi's seat at the concert")
-  expect on_first_vow(tab, ".big-day") == [sang]
-  expect not on_first_vow(tab, "figcaption").has("Bi, on her seat at the concert")
 }

@@ -109,6 +109,12 @@ test "at the eulogy, all six stand at the crossing on a dry spring night, and no
   }
 }
 
+test "the scooters go on without you" {
+  expect after_days(1).count(css(".walker")) == 1
+  tab = after_days(16)
+  expect tab.count(css(".walker")) == 0 and tab.count(css(".scooter")) == 13
+}
+
 test "at the eulogy, a dashed ring crosses the road in your place" {
   expect thu_after(14).count(css(".absence")) == 0
   tab = thu_after(16)

@@ -1,7 +1,7 @@
-// The tributes that Thu is given, in lives that end before and after they were revised.
+// Who gives a tribute and in what words, in lives that end before and after they were revised.
 import test_tabs { BrowserTab, css }
-import ../playing/player { go_on, live_out, open_on, pick, play }
-import ../playing/thu { thu_after, thus_life, thus_seasons, thus_steps }
+import ./player { after_days, go_on, live_out, open_on, pick, play }
+import ./thu { thu_after, thus_life, thus_seasons, thus_steps }
 
 with test_tabs
 
@@ -36,6 +36,18 @@ fn expect_revised(tab: BrowserTab) {
 
   tab.reload()
   expect eulogy(tab) == told
+}
+
+test "only those whose stakes still stand give a tribute" {
+  tab = after_days(16)
+  expect tab.texts(css("figcaption")) == [
+    "Auntie Lan, on her own blend",
+    "Mr. Quang, on his open door",
+    "Duc, on his dry year",
+    "Dr. Hanh, on her waiting room",
+    "Bi, on her first business",
+  ]
+  expect tab.has_text(css("figure", showing: "Bi"), "ninety percent of my revenue")
 }
 
 test "Mr. Quang owns to the day that he was let down, and nobody quotes a day that never was" {
