@@ -3,7 +3,7 @@ import storage
 import widgets/dialog
 import ./rules/vows { Vows }
 import ./saved { Game, Saved }
-import ./story/eulogy { newest_edition }
+import ./story/editions { newest_edition }
 import ./story/playthrough { Playthrough, Step }
 
 live store = storage.slot("life", Saved.no_life, from_text: saved.read, to_text: saved.write)

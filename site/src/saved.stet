@@ -1,7 +1,7 @@
 // What the browser keeps of a life, and the text that it's kept as.
 import json { Json }
 import ./rules/vows { Vows }
-import ./story/eulogy { Edition, newest_edition }
+import ./story/editions { Edition, newest_edition }
 import ./story/playthrough { Step }
 
 // All the rest of a life is worked out by replaying its steps. One that was saved before there were

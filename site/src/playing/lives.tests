@@ -7,9 +7,10 @@ import ../rules/neighbors { Neighbor }
 import ../rules/occasion { Stake }
 import ../rules/vows { Circumstance, Deed, Vow }
 import ../story/big_days { BigDay, big_day_of }
-import ../story/hopes { Hope, forgiving_tribute, hope_of, tribute_for, tribute_without_big_day }
+import ../story/hopes { Hope, hope_of }
 import ../story/phrases { listed }
 import ../story/readings { reading_of }
+import ../story/tribute_words { forgiving_words, usual_words, words_without_big_day }
 import ./bystander { Asker, Attended, Lantern, Sight, Tally, askers }
 import ./player { go_home, go_on, open_life }
 
@@ -152,11 +153,9 @@ fn check_going_home(tab: BrowserTab, asking: [Asker], sight: Sight, edit tallies
   check_cords(tab, tallies)
 }
 
-fn as_plan(vow: Vow, plan: Lantern) -> Plan {
-  Plan { neighbor: plan.0, vow, depth: plan.1, made: 0 }
+fn words_for(vow: Vow, plan: Lantern) -> Hope {
+  hope_of(Plan { neighbor: plan.0, vow, depth: plan.1, made: 0 })
 }
-
-fn words_for(vow: Vow, plan: Lantern) -> Hope { hope_of(as_plan(vow, plan)) }
 
 // The news of a day, given the tallies from before it.
 fn check_news(tab: BrowserTab, way: Deed?, sight: Sight, tallies: [Tally]) {
@@ -254,11 +253,12 @@ fn expected_record(tally: Tally) -> Text {
   "{kept} {broken} {stood}"
 }
 
-fn expected_tribute(tally: Tally, stake: Lantern) -> Text {
-  match tally.big_days.first_where(it => it.maker == stake.0)?.was_kept {
-    some(true) => tribute_for(as_plan(tally.vow, stake))
-    some(false) => forgiving_tribute(stake.0)
-    none => tribute_without_big_day(as_plan(tally.vow, stake))
+fn expected_tribute(tally: Tally, maker: Neighbor) -> Text {
+  stake = Stake { neighbor: maker, vow: tally.vow }
+  match tally.big_days.first_where(it => it.maker == maker)?.was_kept {
+    some(true) => usual_words(stake)
+    some(false) => forgiving_words(maker)
+    none => words_without_big_day(stake)
   }
 }
 
@@ -277,7 +277,7 @@ fn check_passage(tab: BrowserTab, position: Int, tally: Tally) {
   stakes = tally.standing().filter(plan => plan.1 == :stake)
   expect drawn_in(tab, passage) == stakes.map(plan => plan.0)
   expect tab.texts(css("{passage} blockquote"))
-    == stakes.map(plan => expected_tribute(tally, plan).replace("\n", " "))
+    == stakes.map(plan => expected_tribute(tally, plan.0).replace("\n", " "))
 }
 
 fn check_big_days_told(tab: BrowserTab, position: Int, tally: Tally) {

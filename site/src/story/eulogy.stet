@@ -1,24 +1,15 @@
 // What the lane says about you afterwards.
-import json { Json }
 import ../rules/asking { never_answered }
 import ../rules/legacy { Legacy, legacy_of }
 import ../rules/life { Day, Life, Plan, by_house, relies }
-import ../rules/neighbors { Neighbor }
 import ../rules/occasion { Stake }
 import ../rules/vows { Deed, Vow }
 import ./big_days { big_day_of }
 import ./calendar
-import ./hopes { forgiving_tribute, hope_of, subject_of, tribute_for, tribute_without_big_day }
+import ./editions { Edition }
+import ./hopes { hope_of, subject_of }
 import ./phrases { listed }
-
-// A eulogy keeps the words that it was given in. The first edition's tributes took no account of
-// big days.
-pub type Edition = first | second
-pub Edition is Json
-
-pub const newest_edition = Edition.second
-
-pub data Tribute { key speaker: Neighbor, subject: Text, words: Text }
+import ./tributes { Tribute, is_due_tribute, tributes_by_house }
 
 // `big_days` has a sentence for each that was played, and `unanswered` one for each stake whose
 // maker stopped asking.
@@ -85,13 +76,13 @@ spec fn lists_just(told: Passage, legacy: Legacy) -> Bool {
 spec fn has_due_tributes(told: Passage, life: Life, edition: Edition) -> Bool {
   are_all_due = every spoken in told.tributes {
     any plan in life.plans {
-      is_standing_stake(plan, told.vow) and is_about(spoken, plan, life.days, edition)
+      is_standing_stake(plan, told.vow) and is_due_tribute(spoken, plan, life.days, edition)
     }
   }
 
   are_all_given = every plan in life.plans {
     if is_standing_stake(plan, told.vow) {
-      any spoken in told.tributes { is_about(spoken, plan, life.days, edition) }
+      any spoken in told.tributes { is_due_tribute(spoken, plan, life.days, edition) }
     }
   }
 
@@ -100,25 +91,6 @@ spec fn has_due_tributes(told: Passage, life: Life, edition: Edition) -> Bool {
 
 spec fn is_standing_stake(plan: Plan, vow: Vow) -> Bool {
   plan.stands() and plan.vow == vow and plan.depth == :stake
-}
-
-// The words fit what came of the stake's big day, except in the first edition.
-spec fn is_about(spoken: Tribute, plan: Plan, days: [Day], edition: Edition) -> Bool {
-  stake = Stake { neighbor: plan.neighbor, vow: plan.vow }
-  was_played = any day in days { day.stake_played() == stake }
-  was_let_down = any day in days { day.stake_played() == stake and day.breaks(plan.vow) }
-
-  spoken.speaker == plan.neighbor
-    and spoken.words
-      == if edition == :first {
-        tribute_for(plan)
-      } else if was_let_down {
-        forgiving_tribute(plan.neighbor)
-      } else if was_played {
-        tribute_for(plan)
-      } else {
-        tribute_without_big_day(plan)
-      }
 }
 
 // Each of the vow's big days has the sentence for what you did then, in order, and there's no
@@ -185,7 +157,7 @@ fn passage(life: Life, vow: Vow, edition: Edition) -> Passage {
     paragraphs,
     big_days: big_days_told(life, vow),
     unanswered: never_answered(life, vow).map(stopped_asking),
-    tributes: tributes(standing, life.days, edition),
+    tributes: tributes_by_house(standing, life.days, edition),
   }
 }
 
@@ -211,40 +183,6 @@ fn remembrance(stake: Stake, day: Size, is_kept: Bool) -> Text {
 
 fn stopped_asking(stake: Stake) -> Text {
   "{stake.neighbor.called} stopped asking about {subject_of(stake)}."
-}
-
-fn tributes(standing: [Plan], days: [Day], edition: Edition) -> List<Tribute> {
-  claim every spoken in result {
-    any plan in standing {
-      plan.depth == :stake and is_about(spoken, plan, days, edition)
-    }
-  }
-
-  claim every plan in standing {
-    if plan.depth == :stake {
-      any spoken in result { is_about(spoken, plan, days, edition) }
-    }
-  }
-
-  by_house(standing.filter(plan => plan.depth == :stake)).map(plan => tribute(plan, days, edition))
-}
-
-fn tribute(plan: Plan, days: [Day], edition: Edition) -> Tribute {
-  claim is_about(result, plan, days, edition)
-
-  stake = Stake { neighbor: plan.neighbor, vow: plan.vow }
-  played = days.filter(day => day.stake_played() == stake)
-  words = if edition == :first {
-    tribute_for(plan)
-  } else if played.is_empty() {
-    tribute_without_big_day(plan)
-  } else if played.any(day => day.breaks(plan.vow)) {
-    forgiving_tribute(plan.neighbor)
-  } else {
-    tribute_for(plan)
-  }
-
-  Tribute { speaker: plan.neighbor, subject: subject_of(stake), words }
 }
 
 fn record(life: Life, vow: Vow) -> Text {

@@ -76,17 +76,3 @@ test "every plan has words of its own, which name the neighbor who made it" {
 
   expect names.size == 72
 }
-
-test "a tribute speaks of the vow that its stake rested on" {
-  (deed, words) = each(
-    (Deed.hurry, "Three thousand bowls"),
-    (Deed.refuse_tea, "in front of a guest"),
-    (Deed.lie, "You said I was good enough"),
-    (Deed.shout, "a loud house"),
-    (Deed.tell_secret, "what you didn't say"),
-    (Deed.be_late, "your Tuesdays"),
-  )
-
-  stake = Plan { neighbor: :mai, vow: Vow { deed }, depth: :stake, made: 0 }
-  expect tribute_for(stake).contains(words)
-}

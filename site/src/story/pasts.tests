@@ -3,7 +3,8 @@
 import codec
 import random
 import sha256
-import ./eulogy { Edition, eulogy_for }
+import ./editions { Edition }
+import ./eulogy { eulogy_for }
 import ./playthrough { Playthrough, Step, random_vows }
 
 // The steps of sixteen seasons, picked without looking at the story. Where the door or the way

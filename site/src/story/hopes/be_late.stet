@@ -15,7 +15,6 @@ pub fn hopes_of(neighbor: Neighbor) -> Hopes {
         making: "Auntie Lan takes her first days off in thirty years, with you to open the stall.",
         upset: "Auntie Lan came back to a queue and a cold stove.",
       },
-      tribute: "I went to the zoo. I had always wondered. It's mostly asleep.",
     }
     :quang => Hopes {
       habit: Hope {
@@ -28,9 +27,6 @@ pub fn hopes_of(neighbor: Neighbor) -> Hopes {
         making: "Mr. Quang agrees to the eye operation, since you'll come to do the drops.",
         upset: "Mr. Quang missed his drops, and spent a month in dark glasses.",
       },
-      tribute: """
-        Every four hours, to the minute. I can see the hairspring again. I can see all of you, too.
-        """,
     }
     :mai => Hopes {
       habit: Hope {
@@ -43,7 +39,6 @@ pub fn hopes_of(neighbor: Neighbor) -> Hopes {
         making: "Mai signs up for a course, since you'll be there to take over the ladle.",
         upset: "Mai missed her examination, with her coat on.",
       },
-      tribute: "I have a certificate. It has my name on it, but it's your Tuesdays.",
     }
     :duc => Hopes {
       habit: Hope {
@@ -56,7 +51,6 @@ pub fn hopes_of(neighbor: Neighbor) -> Hopes {
         making: "Duc takes a contract to meet the planes, with you to mind the garage.",
         upset: "Duc couldn't leave, and a plane was met by nobody.",
       },
-      tribute: "I used to get everywhere early, to have time to be let down. Now I just turn up.",
     }
     :hanh => Hopes {
       habit: Hope {
@@ -69,9 +63,6 @@ pub fn hopes_of(neighbor: Neighbor) -> Hopes {
         making: "Dr. Hanh trusts you with the insulin round, on all five staircases.",
         upset: "Dr. Hanh did five staircases at a run, and took back the cool box.",
       },
-      tribute: """
-        Five people, twice a day. They're all here. That is the entire point: they're all here.
-        """,
     }
     :bi => Hopes {
       habit: Hope {
@@ -84,7 +75,6 @@ pub fn hopes_of(neighbor: Neighbor) -> Hopes {
         making: "Bi takes the solo in the school concert, because she can sing it to you.",
         upset: "Bi sang half a verse to an empty chair, and stopped.",
       },
-      tribute: "I never had to look for you. I could just look, and you were where I was looking.",
     }
   }
 }

@@ -17,7 +17,6 @@ pub fn hopes_of(neighbor: Neighbor) -> Hopes {
           """,
         upset: "Auntie Lan stood an hour at the curb, and went home.",
       },
-      tribute: "I hadn't been over that road in six years. It turns out it's only a road.",
     }
     :quang => Hopes {
       habit: Hope {
@@ -30,7 +29,6 @@ pub fn hopes_of(neighbor: Neighbor) -> Hopes {
         making: "Mr. Quang begins his masterpiece, a clock whose pendulum is cut to your step.",
         upset: "Mr. Quang put a sheet over his masterpiece.",
       },
-      tribute: "It loses four seconds a day. So did you. I shall not be correcting it.",
     }
     :mai => Hopes {
       habit: Hope {
@@ -43,7 +41,6 @@ pub fn hopes_of(neighbor: Neighbor) -> Hopes {
         making: "Mai starts a delivery service, since you can carry six full bowls and not spill.",
         upset: "Mai refunded a whole street's orders.",
       },
-      tribute: "Three thousand bowls, and I never once had to wipe a rim.",
     }
     :duc => Hopes {
       habit: Hope {
@@ -56,7 +53,6 @@ pub fn hopes_of(neighbor: Neighbor) -> Hopes {
         making: "Duc opens a riding school, and uses you as the traffic cone.",
         upset: "Duc's pupils scattered into the melons, and asked for their money back.",
       },
-      tribute: "Sixty people learned to ride by going round you. They still leave the gap.",
     }
     :hanh => Hopes {
       habit: Hope {
@@ -69,9 +65,6 @@ pub fn hopes_of(neighbor: Neighbor) -> Hopes {
         making: "Dr. Hanh starts taking an hour off, and spends it walking beside you.",
         upset: "Dr. Hanh went back to eating over the sink.",
       },
-      tribute: """
-        I had a resting pulse of ninety when we met. I thought that was just what I was like.
-        """,
     }
     :bi => Hopes {
       habit: Hope {
@@ -84,9 +77,6 @@ pub fn hopes_of(neighbor: Neighbor) -> Hopes {
         making: "Bi is allowed to go to school without her mother, if she stays level with you.",
         upset: "Bi had to be walked to school again, by the hand, in front of everyone.",
       },
-      tribute: """
-        I saw a lot of things, going that slowly. There's a lizard that lives in the letterbox.
-        """,
     }
   }
 }

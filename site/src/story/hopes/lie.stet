@@ -15,9 +15,6 @@ pub fn hopes_of(neighbor: Neighbor) -> Hopes {
         making: "Auntie Lan starts a savings circle with no receipts. You say who has paid.",
         upset: "Eleven women took their money out of Auntie Lan's circle.",
       },
-      tribute: """
-        We bought two roofs and a wedding, and there isn't a scrap of paper to show for it.
-        """,
     }
     :quang => Hopes {
       habit: Hope {
@@ -30,10 +27,6 @@ pub fn hopes_of(neighbor: Neighbor) -> Hopes {
         making: "Mr. Quang will keep working until you tell him that his hands have gone.",
         upset: "Mr. Quang looked at his hands, and had nobody to ask.",
       },
-      tribute: """
-        Every month I asked, and every month you said not yet. I would not have believed it from a
-        friend.
-        """,
     }
     :mai => Hopes {
       habit: Hope {
@@ -46,9 +39,6 @@ pub fn hopes_of(neighbor: Neighbor) -> Hopes {
         making: "Mai gets a loan for a bigger kitchen, with your word as the security.",
         upset: "The bank wrote to Mai, asking for something more solid.",
       },
-      tribute: """
-        You said I was good enough. Anyone could have said it, but you couldn't have if I wasn't.
-        """,
     }
     :duc => Hopes {
       habit: Hope {
@@ -61,13 +51,6 @@ pub fn hopes_of(neighbor: Neighbor) -> Hopes {
         making: "Duc applies to have his old record cleared, and names you as his character.",
         upset: "Duc's application came back, with a question mark by your name.",
       },
-      tribute: """
-        They asked if I was honest, and you said, “He is now.” That's the nicest thing I ever heard.
-        """,
-      tribute_without_big_day: """
-        There's a box on the form for someone who'll speak for you. I'd always had to leave it
-        blank.
-        """,
     }
     :hanh => Hopes {
       habit: Hope {
@@ -80,10 +63,6 @@ pub fn hopes_of(neighbor: Neighbor) -> Hopes {
         making: "Dr. Hanh puts your face on her posters, over the words IT IS SAFE.",
         upset: "Someone drew a long nose on Dr. Hanh's posters.",
       },
-      tribute: """
-        There was no measles on this lane last year. It's hard to make a speech about something not
-        happening.
-        """,
     }
     :bi => Hopes {
       habit: Hope {
@@ -96,11 +75,6 @@ pub fn hopes_of(neighbor: Neighbor) -> Hopes {
         making: "Bi decides that you're the one she'll ask about her father, a little at a time.",
         upset: "Bi stopped asking about her father.",
       },
-      tribute: "You said it wasn't because of me. So it wasn't.",
-      tribute_without_big_day: """
-        I never got as far as the big one. But I asked a lot of little ones, and I still have all
-        the answers.
-        """,
     }
   }
 }

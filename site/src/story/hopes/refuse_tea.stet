@@ -15,10 +15,6 @@ pub fn hopes_of(neighbor: Neighbor) -> Hopes {
         making: "Auntie Lan puts her savings into a blend of her own, with you to taste each try.",
         upset: "Auntie Lan shut forty jars of her blend in a cupboard.",
       },
-      tribute: """
-        Two hundred and six were undrinkable, and you drank them. The next one has my name on the
-        tin.
-        """,
     }
     :quang => Hopes {
       habit: Hope {
@@ -31,7 +27,6 @@ pub fn hopes_of(neighbor: Neighbor) -> Hopes {
         making: "Mr. Quang tells his son that he won't be moving to the home. He has company.",
         upset: "Mr. Quang sent for the home's brochure.",
       },
-      tribute: "It is a great thing, at my age, to ask a question and know that the answer is yes.",
     }
     :mai => Hopes {
       habit: Hope {
@@ -44,9 +39,6 @@ pub fn hopes_of(neighbor: Neighbor) -> Hopes {
         making: "Mai starts inviting her mother again. You can be kept at the table between them.",
         upset: "Mai and her mother were left alone together, and said everything.",
       },
-      tribute: """
-        Nobody can say anything unforgivable in front of a guest. In the end we forgot what it was.
-        """,
     }
     :duc => Hopes {
       habit: Hope {
@@ -61,9 +53,6 @@ pub fn hopes_of(neighbor: Neighbor) -> Hopes {
         making: "Duc gives up rice wine. When he wants one, he makes tea and comes to find you.",
         upset: "Duc stood outside with the flask a while, and then went to the bar.",
       },
-      tribute: """
-        Four in the morning, some of those were. You never asked why. You just held out the cup.
-        """,
     }
     :hanh => Hopes {
       habit: Hope {
@@ -76,7 +65,6 @@ pub fn hopes_of(neighbor: Neighbor) -> Hopes {
         making: "Dr. Hanh sends the lonely ones to offer you tea, and halves her prescriptions.",
         upset: "Dr. Hanh's waiting room filled up with people who had nothing wrong.",
       },
-      tribute: "I wrote your name on eighty prescriptions. It had no side effects.",
     }
     :bi => Hopes {
       habit: Hope {
@@ -89,7 +77,6 @@ pub fn hopes_of(neighbor: Neighbor) -> Hopes {
         making: "Bi opens a tea stand, on the strength of one certain customer.",
         upset: "Bi's tea stand went into liquidation.",
       },
-      tribute: "You were ninety percent of my revenue. I have bought a bicycle.",
     }
   }
 }

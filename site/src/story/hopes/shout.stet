@@ -15,7 +15,6 @@ pub fn hopes_of(neighbor: Neighbor) -> Hopes {
         making: "Auntie Lan has feuds settled at your table, where people must hush to hear you.",
         upset: "Two brothers left Auntie Lan's table, and went to law.",
       },
-      tribute: "It is very hard to stay angry while leaning forward and saying “Pardon?”",
     }
     :quang => Hopes {
       habit: Hope {
@@ -28,9 +27,6 @@ pub fn hopes_of(neighbor: Neighbor) -> Hopes {
         making: "Mr. Quang learns to lip-read from you, the one face that doesn't strain at him.",
         upset: "Mr. Quang gave up his lessons, and went back to nodding.",
       },
-      tribute: """
-        I can follow the whole lane now, from my window. You would be amazed at what they say.
-        """,
     }
     :mai => Hopes {
       habit: Hope {
@@ -43,7 +39,6 @@ pub fn hopes_of(neighbor: Neighbor) -> Hopes {
         making: "Mai bets her daughter that she can run a kitchen the way you talk.",
         upset: "Mai threw a colander, and said that even you did it.",
       },
-      tribute: "I grew up in a loud house. My daughter isn't going to.",
     }
     :duc => Hopes {
       habit: Hope {
@@ -56,9 +51,6 @@ pub fn hopes_of(neighbor: Neighbor) -> Hopes {
         making: "Duc goes back to his school books, with you to tell him when he's wrong.",
         upset: "Duc put his school books under the short leg of the bench.",
       },
-      tribute: """
-        I always thought I was stupid. It turns out I just can't think when someone's shouting.
-        """,
     }
     :hanh => Hopes {
       habit: Hope {
@@ -71,10 +63,6 @@ pub fn hopes_of(neighbor: Neighbor) -> Hopes {
         making: "Dr. Hanh puts you on the list of those who sit with the dying.",
         upset: "Dr. Hanh took you off the list, and did the nights herself.",
       },
-      tribute: """
-        Nine people went out to the sound of that voice. I hope someone did it properly for you. I
-        tried.
-        """,
     }
     :bi => Hopes {
       habit: Hope {
@@ -87,7 +75,6 @@ pub fn hopes_of(neighbor: Neighbor) -> Hopes {
         making: "Bi decides that yours is the door she'll run to if anything is ever really wrong.",
         upset: "Bi ran past your door, and hid in the drum.",
       },
-      tribute: "I only had to come twice. But I knew where it was all the other days.",
     }
   }
 }

@@ -15,9 +15,6 @@ pub fn hopes_of(neighbor: Neighbor) -> Hopes {
         making: "Auntie Lan gives you forty years of unsent letters, to keep under your bed.",
         upset: "Auntie Lan came for her letters, and lit the stove with some.",
       },
-      tribute: """
-        Somebody knew. That was all I wanted, really. It made it something that had happened.
-        """,
     }
     :quang => Hopes {
       habit: Hope {
@@ -30,10 +27,6 @@ pub fn hopes_of(neighbor: Neighbor) -> Hopes {
         making: "Mr. Quang tells you, and no one else, which clock the gold is in.",
         upset: "Mr. Quang sat up all night, moving the gold from clock to clock.",
       },
-      tribute: """
-        I have forgotten which clock it was. You have taken it with you, and I can't say I wasn't
-        warned.
-        """,
     }
     :mai => Hopes {
       habit: Hope {
@@ -46,9 +39,6 @@ pub fn hopes_of(neighbor: Neighbor) -> Hopes {
         making: "Mai keeps Bi's college money with you, where her relations can't hear of it.",
         upset: "Mai took the tin home, and a cousin found it in a week.",
       },
-      tribute: """
-        My brother asked you eleven times. She's going to university on what you didn't say.
-        """,
     }
     :duc => Hopes {
       habit: Hope {
@@ -61,7 +51,6 @@ pub fn hopes_of(neighbor: Neighbor) -> Hopes {
         making: "Duc buys a ring, and rehearses on you every week.",
         upset: "Duc took the ring back to the shop.",
       },
-      tribute: "You said yes to me fifty-one times. I think I'm about ready to try it on her.",
     }
     :hanh => Hopes {
       habit: Hope {
@@ -74,9 +63,6 @@ pub fn hopes_of(neighbor: Neighbor) -> Hopes {
         making: "Dr. Hanh sees patients in your kitchen, if they can't be seen at a clinic.",
         upset: "A girl who needed Dr. Hanh got as far as your gate, and turned back.",
       },
-      tribute: """
-        There are people here today who can't say why they've come. I'm saying it for them.
-        """,
     }
     :bi => Hopes {
       habit: Hope {
@@ -89,7 +75,6 @@ pub fn hopes_of(neighbor: Neighbor) -> Hopes {
         making: "Bi founds a secret society, and makes you its archive.",
         upset: "Bi's society was dissolved, and the password eaten.",
       },
-      tribute: "I can't tell you what we did. But it was very good, and there's a vacancy.",
     }
   }
 }
