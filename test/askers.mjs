@@ -5,7 +5,7 @@
 import { inChromium, thuAfter } from "./browser.mjs"
 
 // Who's asking, and the titles of their doors, as the story beside the picture has them.
-const pleas = () => [...document.querySelectorAll(".invitation.is-asking")].map(door => ({
+const pleas = () => [...document.querySelectorAll(".door.is-asking")].map(door => ({
   name: door.querySelector(".plea").textContent.split(" is asking")[0],
   title: door.querySelector("strong").textContent,
 }))

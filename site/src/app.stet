@@ -67,7 +67,7 @@ view Legend() {
 
 view Story(playthrough: Playthrough) {
   match playthrough.stage {
-    :wandering(offers) => <Wandering life={playthrough.life} offers={offers}/>
+    :wandering(doors) => <Wandering life={playthrough.life} doors={doors}/>
     :deciding(occasion, _) => <Deciding life={playthrough.life} occasion={occasion}/>
     :reflecting(day) => <Reflecting life={playthrough.life} day={day}/>
     :mourned => <Mourning life={playthrough.life}/>

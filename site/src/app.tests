@@ -40,8 +40,8 @@ test "through a whole life of surprise vows, the page does what it says" {
   tab.type("Your name (optional, for the eulogy)", "  Ông Ba ")
   tab.click("Swear, and move in")
   for day in 0..16 {
-    doors = tab.count(css(".invitation"))
-    if doors > 0 { tab.click(css(".invitation:nth-of-type({day % doors + 1})")) }
+    doors = tab.count(css(".door"))
+    if doors > 0 { tab.click(css(".door:nth-of-type({day % doors + 1})")) }
     choose_and_check(tab, day * surprises / 2)
     tab.click(css(".onward button"))
   }
@@ -84,7 +84,7 @@ test "on a phone, the longest vows fit and each new screen opens at its top" {
   tab.type("First vow's circumstance", "in front of a child")
   expect not tab.overflows_horizontally(css("html"))
   tab.click("Swear, and move in")
-  tab.click(css(".invitation:nth-of-type(3)"))
+  tab.click(css(".door:nth-of-type(3)"))
   expect not tab.overflows_horizontally(css("html"))
   expect tab.bounding_box(css(".masthead")).y == 0.0
 }

@@ -76,12 +76,12 @@
 .way-home:hover { border-color: var(--rule); box-shadow: none }
 .way-home strong { color: var(--faint); font: italic 1.05rem / 1.25 var(--serif); text-decoration: underline dotted; text-underline-offset: 0.2em }
 
-.invitation { grid-template-columns: 1fr auto }
-.invitation .faces { grid-area: 1 / 2 / span 3; align-self: center }
+.door { grid-template-columns: 1fr auto }
+.door .faces { grid-area: 1 / 2 / span 3; align-self: center }
 
 /* A big day's door is lit like a lantern. */
-.invitation.is-asking { border-color: var(--gold); border-left-width: 6px; background: var(--gilt) }
-.invitation.is-asking .faces { grid-row-end: span 4 }
+.door.is-asking { border-color: var(--gold); border-left-width: 6px; background: var(--gilt) }
+.door.is-asking .faces { grid-row-end: span 4 }
 .plea { font: italic 1rem / 1.3 var(--serif) }
 
 .story > .conflict {

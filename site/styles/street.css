@@ -95,14 +95,14 @@
 /* A click on a neighbor who isn't asking goes through to the door behind them. */
 .neighbor.has-door:not(.is-asking) { pointer-events: none }
 
-.beckoning, .neighbor.is-asking { cursor: pointer }
+.door-bubble, .neighbor.is-asking { cursor: pointer }
 .bubble { animation: bob 0.9s ease-in-out infinite alternate }
 .bubble path { fill: #fffaf0; stroke: #2c2321; stroke-width: 2 }
 .bubble circle { fill: #2c2321 }
 .is-asking .bubble { scale: 1.2 }
 .is-asking .bubble path { fill: #ffb92e }
 .bubble text { fill: #2c2321; font: 800 24px var(--font-sans); text-anchor: middle }
-.beckoning:hover .bubble path { fill: #ffd95e }
+.door-bubble:hover .bubble path { fill: #ffd95e }
 @keyframes bob { to { translate: 0 -6px } }
 
 .wave { fill: #6f7f74; stroke: #fff3; stroke-width: 2; animation: drift linear infinite }

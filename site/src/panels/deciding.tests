@@ -54,7 +54,7 @@ test "with a vow for the morning and one for the night, the flood has a way out"
 
 test "on a dry day, a vow about the rain can be neither broken nor kept" {
   tab = after_days(13)
-  expect tab.has_text(css(".invitation", showing: "The form"), "No vow binds you here.")
+  expect tab.has_text(css(".door", showing: "The form"), "No vow binds you here.")
   pick(tab, "The form")
   expect tab.is_visible("It's telling a lie, but you only swore off that in the rain.")
   pick(tab, "Never")

@@ -7,36 +7,36 @@ import ../story/hopes { subject_of }
 import ../story/phrases { capitalized, conditions, names_of }
 import ./parts { Faces, Heading, VowName, step_once }
 
-pub view Wandering(life: Life, offers: [Occasion]) {
+pub view Wandering(life: Life, doors: [Occasion]) {
   <section class="story">
     <Heading above={capitalized(calendar.date_of(life.days.size))} title="Where will you go?"/>
     <p>{mood(life)}</p>
-    for index, offer in offers key index {
+    for index, door in doors key index {
       <button
-        class="plain option invitation"
-        class.is-asking={offer.stake is not none}
+        class="plain option door"
+        class.is-asking={door.stake is not none}
         on.click={step_once(:visit(index), event)}
       >
-        <Invitation life={life} offer={offer}/>
+        <DoorLabel life={life} door={door}/>
       </button>
     }
   </section>
 }
 
-view Invitation(life: Life, offer: Occasion) {
-  live place = capitalized(offer.scene.host().place)
+view DoorLabel(life: Life, door: Occasion) {
+  live place = capitalized(door.scene.host().place)
 
-  <strong>{offer.scene.title}</strong>
-  <Faces neighbors={offer.setting.present}/>
-  if offer.stake is some(stake) {
+  <strong>{door.scene.title}</strong>
+  <Faces neighbors={door.setting.present}/>
+  if door.stake is some(stake) {
     <span class="plea">
       "{stake.neighbor.called} is asking about {subject_of(stake)}."
       if is_last_time(life.days, stake) { " " <b>"This is the last time of asking."</b> }
     </span>
   }
-  <small>"{@place}, {conditions(offer.setting)}. Seen by {names_of(offer.setting.present)}."</small>
+  <small>"{@place}, {conditions(door.setting)}. Seen by {names_of(door.setting.present)}."</small>
   <small class="trial">
-    if life.vows.first_where(vow => offer.tests(vow)) is some(vow) {
+    if life.vows.first_where(vow => door.tests(vow)) is some(vow) {
       "Tests " <VowName vow={vow} life={life}/>
     } else {
       "No vow binds you here."

@@ -5,7 +5,7 @@ import ../playing/thu { thu_after }
 with test_tabs
 
 test "a door says who will see, and which vow it tests" {
-  expect open_life().texts(css(".invitation small")) == [
+  expect open_life().texts(css(".door small")) == [
     "The clock shop, a wet afternoon, on market day. Seen by Mr. Quang and Bi.",
     "Tests I never refuse tea",
     "The garage, a dry afternoon. Seen by Duc and Bi.",

@@ -11,9 +11,9 @@ const last_time = "Bi is asking about her seat at the concert. This is the last 
 
 test "a big day's door follows the usual ones, and says who's asking about what" {
   tab = before_the_concert()
-  expect tab.texts(css(".invitation strong"))
+  expect tab.texts(css(".door strong"))
     == ["The blue pot", "The jasmine", "Half a haircut", "The concert"]
-  expect pleas(tab) == [first_time] and tab.count(css(".is-asking.invitation")) == 1
+  expect pleas(tab) == [first_time] and tab.count(css(".is-asking.door")) == 1
   expect tab.texts(css(".is-asking .trial")) == ["Tests I never turn up late"]
 }
 
@@ -22,7 +22,7 @@ test "a stake that's passed over asks once more, but not in a conflict" {
   go_elsewhere(tab)
   expect tab.count(css(".stopped-asking")) == 0
   go_on(tab)
-  expect tab.count(css(".conflict")) == 1 and tab.count(css(".invitation, .beckoning")) == 0
+  expect tab.count(css(".conflict")) == 1 and tab.count(css(".door, .door-bubble")) == 0
   go_elsewhere(tab)
   go_on(tab)
   expect tab.texts(css(".dateline")) == ["Your second spring"] and pleas(tab)[0] == last_time
@@ -71,10 +71,10 @@ test "a stake has no door while it's down, and starts afresh when it's made anew
   play(tab, [("Half a haircut", "Wait for the other side")])
   go_elsewhere(tab)
   go_on(tab)
-  expect tab.count(css(".invitation")) > 0 and not tab.has_text(css(".story"), "concert")
+  expect tab.count(css(".door")) > 0 and not tab.has_text(css(".story"), "concert")
 
   win_bi_back(tab)
-  asked = live_out(tab, noting: ".invitation.is-asking .plea").filter(it => it.contains("concert"))
+  asked = live_out(tab, noting: ".door.is-asking .plea").filter(it => it.contains("concert"))
   expect asked == [first_time, last_time]
 }
 
@@ -127,7 +127,7 @@ test "breaking the vow on a big day disturbs just its plans, and that day never 
 
   go_on(tab)
   win_bi_back(tab)
-  expect tab.count(css(".invitation")) > 0
+  expect tab.count(css(".door")) > 0
   expect not live_out(tab, noting: ".story").any(story => story.contains("asking about her seat"))
 }
 

@@ -19,7 +19,7 @@ fn is_lit(tab: BrowserTab, plan: Str) -> Bool {
 test "going home takes the season, keeps and breaks nothing, and that scene never comes again" {
   set_time_limit(120s)
   tab = open_life()
-  expect tab.has_text(css(".invitation", showing: "The crossing"), "Tests I never hurry")
+  expect tab.has_text(css(".door", showing: "The crossing"), "Tests I never hurry")
   pick(tab, "The crossing")
   go_home(tab)
   expect tab.texts(css("h2")) == ["Turn round and go home"] and news(tab) == [corner]
@@ -27,8 +27,8 @@ test "going home takes the season, keeps and breaks nothing, and that scene neve
   expect tab.count(css(".lantern, .is-snapped")) == 0
 
   go_on(tab)
-  expect tab.texts(css(".dateline")) == ["Your first winter"] and tab.count(css(".invitation")) == 3
-  expect not live_out(tab, noting: ".invitation strong, h2").has("The crossing")
+  expect tab.texts(css(".dateline")) == ["Your first winter"] and tab.count(css(".door")) == 3
+  expect not live_out(tab, noting: ".door strong, h2").has("The crossing")
 }
 
 test "nobody gathers, and the season looks like one in which no vow bound you" {
@@ -74,7 +74,7 @@ test "you can go home from a scene that tests no vow, and the news is the same" 
   )
 
   play(tab, [("The bitter leaf", "Hold out your cup")])
-  expect tab.has_text(css(".invitation", showing: "The ninth cup"), "No vow binds you here.")
+  expect tab.has_text(css(".door", showing: "The ninth cup"), "No vow binds you here.")
   pick(tab, "The ninth cup")
   expect tab.texts(css(".dateline"))[0].starts_with("Your first winter · a dry ")
   go_home(tab)
@@ -188,7 +188,7 @@ test "the eulogy gives the seasons at home before its last line, and only if the
   tab = open_life()
   for day in 0..16 {
     if at_home.has(day) {
-      tab.click(css(".invitation:first-of-type"))
+      tab.click(css(".door:first-of-type"))
       go_home(tab)
       shown = tab.texts(css(".story"))
       tab.reload()

@@ -68,9 +68,9 @@ fn check_choices(tab: BrowserTab, sight: Sight, tallies: [Tally]) {
   }
 }
 
-// Goes in at a door, and checks that the scene is the one that its invitation promised.
+// Goes in at a door, and checks that the scene is the one that it promised.
 fn enter(tab: BrowserTab, index: Int, tallies: [Tally]) {
-  door = ".invitation:nth-of-type({index + 1})"
+  door = ".door:nth-of-type({index + 1})"
   (promise, trial) = (only_text(tab, "{door} small:not(.trial)"), only_text(tab, "{door} .trial"))
   faces = drawn_in(tab, door)
   tab.click(css(door))
@@ -91,9 +91,9 @@ fn big_day_words(tally: Tally, maker: Neighbor) -> BigDay {
 // The last doors are the askers'.
 fn check_pleas(tab: BrowserTab, asking: [Asker], tallies: [Tally]) {
   titles = asking.map(((position, maker)) => big_day_words(tallies[position], maker).title)
-  expect tab.texts(css(".invitation.is-asking strong")) == titles
-  expect tab.count(css(".invitation.is-asking ~ .invitation:not(.is-asking)")) == 0
-  expect tab.count(css(".beckoning.is-asking")) == asking.size
+  expect tab.texts(css(".door.is-asking strong")) == titles
+  expect tab.count(css(".door.is-asking ~ .door:not(.is-asking)")) == 0
+  expect tab.count(css(".door-bubble.is-asking")) == asking.size
   expect tab.texts(css(".plea")) == asking.map(((position, maker)) => {
     is_last = tallies[position].times_passed(maker) == 1
     "{maker.called} is asking about {tallies[position].subject(maker)}."
@@ -341,7 +341,7 @@ fn live_and_check(vows: List<Vow>, seed: Int, is_homesick: Bool = false) {
   var tallies = vows.map(vow => Tally { vow }), rng = random.new(seed), prices = List<Text>()
   var at_home = List<Text>()
   for day in 0..16 {
-    doors = tab.count(css(".invitation"))
+    doors = tab.count(css(".door"))
     is_forced = day == 15 or tab.count(css(".conflict")) == 1
     asking = if is_forced { List<Asker>() } else { askers(tallies) }
     check_pleas(tab, asking, tallies)

@@ -15,7 +15,7 @@ test "an old life opens as it was left, and its first pass is at the doors that 
   expect tab.texts(css(".dateline")) == ["Your third autumn"]
   expect tab.texts(css(".account small"))
     == ["6 plans · kept 3 · broken 0", "8 plans · kept 3 · broken 0", "0 plans · kept 2 · broken 1"]
-  expect tab.texts(css(".invitation strong"))[..4]
+  expect tab.texts(css(".door strong"))[..4]
     == ["The ninth cup", "The inspector", "The ferry", "The concert"]
   expect pleas(tab)[0] == "Bi is asking about her seat at the concert."
 

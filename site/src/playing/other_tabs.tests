@@ -52,8 +52,8 @@ test "a yes to leaving one life doesn't erase the next, which another tab has be
 fn controls() -> List<(Text?, Text)> {
   [
     (none, "Swear, and move in"),
-    ("[]", css(".invitation:first-of-type")),
-    ("[]", css(".beckoning[transform='translate(564 460)']")),
+    ("[]", css(".door:first-of-type")),
+    ("[]", css(".door-bubble[transform='translate(564 460)']")),
     (`[{"visit":0}]`, css(".choice:first-of-type")),
     (`[{"visit":0},{"choose":0}]`, "Go on"),
     ("[]", "Start over"),

@@ -77,7 +77,7 @@ fn pick_first(tab: BrowserTab, selectors: [Text]) {
 // Takes a usual door, if there are doors, and breaks the first vow only if `must_break`. It breaks
 // no other that it needn't. `wanted` narrows the door, where it can.
 pub fn go_elsewhere(tab: BrowserTab, wanted: Str = "", must_break: Bool = false) {
-  usual = ".invitation:not(.is-asking)"
+  usual = ".door:not(.is-asking)"
   if tab.count(css(usual)) > 0 { pick_first(tab, ["{usual}{wanted}", usual]) }
   first_choice = if must_break { `[data-breaks="0"]` } else { ":not([data-breaks])" }
   pick_first(tab, [".choice{first_choice}", `.choice:not([data-breaks="0"])`])
@@ -111,7 +111,7 @@ pub fn live_out(tab: BrowserTab, wanted: Str = "", noting: Str = "h2") -> ignora
 
 // What those who are asking say, which is only ever on a gold door.
 pub fn pleas(tab: BrowserTab) -> List<Text> {
-  expect tab.count(css(".plea")) == tab.count(css(".invitation.is-asking .plea"))
+  expect tab.count(css(".plea")) == tab.count(css(".door.is-asking .plea"))
   tab.texts(css(".plea"))
 }
 

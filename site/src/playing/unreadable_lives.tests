@@ -87,7 +87,7 @@ test "after a yes, the story goes on though the browser's storage is full" {
   tab.set_storage_full(true)
   tab.click(swear)
   tab.click("Replace it")
-  tab.click(css(".invitation:first-of-type"))
+  tab.click(css(".door:first-of-type"))
   tab.click(css(".choice:first-of-type"))
   expect tab.is_visible("Go on") and not tab.is_visible(notice)
 }
@@ -105,7 +105,7 @@ test "a tab whose life a newer version has moved on shows the notice, as a reloa
   is_heard = each(true, false)
   tab = open_on(saved_life())
   tab.store(:local, "life", saved_life(steps: `["move_house"]`), is_heard: is_heard)
-  if not is_heard { tab.click(css(".invitation:first-of-type")) }
+  if not is_heard { tab.click(css(".door:first-of-type")) }
   expect tab.is_visible(notice) and tab.is_visible(swear)
 }
 

@@ -100,14 +100,14 @@ test "a lone door is still walked into in an old life, but is a choice once some
   vows = random_vows(seed)
   var steps = List<Step>()
   for _ in 0..14 {
-    if Playthrough(vows, seed, steps: steps).stage is :wandering(offers) {
-      doors = [vows[0], vows[2]].filter_map(vow => {
-        offers.find_where(
+    if Playthrough(vows, seed, steps: steps).stage is :wandering(doors) {
+      wanted = [vows[0], vows[2]].filter_map(vow => {
+        doors.find_where(
           it => it.stake is none and it.scene.choices.any(way => way.deed == vow.deed)
         )
       })
 
-      steps.push(:visit(doors.first() else 0))
+      steps.push(:visit(wanted.first() else 0))
     }
 
     steps += [:choose(0), :go_on]
@@ -115,6 +115,6 @@ test "a lone door is still walked into in an old life, but is a choice once some
 
   :deciding(lone, []) = Playthrough(vows, seed, steps: steps).stage else panic("it has doors")
   steps.insert(steps.size - 1, :start_asking)
-  :wandering(offers) = Playthrough(vows, seed, steps: steps).stage else panic("it has no doors")
-  expect offers[0] == lone and offers[1..].all(offer => offer.stake is not none)
+  :wandering(doors) = Playthrough(vows, seed, steps: steps).stage else panic("it has no doors")
+  expect doors[0] == lone and doors[1..].all(door => door.stake is not none)
 }

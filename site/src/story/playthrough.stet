@@ -47,7 +47,7 @@ pub type Playthrough {
   }
   // A big day is offered only for a stake that stands at that moment.
   claim match @stage {
-    :wandering(offers) => every offer in offers { may_be_offered(offer, @life) }
+    :wandering(doors) => every door in doors { may_be_offered(door, @life) }
     :deciding(occasion, _) => may_be_offered(occasion, @life)
     else => true
   }
@@ -84,10 +84,10 @@ pub fn Playthrough.advance(edit self, step: Step) {
   claim @life.vows == old @life.vows
 
   // A door leads to the scene that it offered, and just the stakes that had doors are asking.
-  claim if (old @stage, step) is (:wandering(offers), :visit(index)) and index < offers.size {
+  claim if (old @stage, step) is (:wandering(doors), :visit(index)) and index < doors.size {
     @stage is :deciding(entered, asking)
-      and entered == offers[index]
-      and every stake: Stake { asking.has(stake) == offers.any(it => it.stake == stake) }
+      and entered == doors[index]
+      and every stake: Stake { asking.has(stake) == doors.any(it => it.stake == stake) }
   }
 
   // The day that's lived is the scene that you were shown and the way that you took. A choice
@@ -136,9 +136,9 @@ pub fn Playthrough.advance(edit self, step: Step) {
   }
 
   match (copy @stage, step) {
-    (:wandering(offers), :visit(index)) => {
-      taken = offers.get(index) else return
-      @stage = enter(taken, offers)
+    (:wandering(doors), :visit(index)) => {
+      taken = doors.get(index) else return
+      @stage = enter(taken, doors)
     }
     (:deciding(occasion, asking), :choose(index)) => {
       choice = occasion.scene.choices.get(index) else return
@@ -177,12 +177,12 @@ pub fn has_way_home(occasion: Occasion, life: Life) -> Bool {
 fn next_stage(life: Life, seed: Int, has_big_days: Bool) -> Stage {
   if life.days.size >= calendar.days_in_a_life { return :mourned }
 
-  offers = storyteller.offers(life, seed, has_big_days)
-  if offers is [only] { enter(only, offers) } else { :wandering(offers) }
+  doors = storyteller.todays_occasions(life, seed, has_big_days)
+  if doors is [only] { enter(only, doors) } else { :wandering(doors) }
 }
 
-fn enter(taken: Occasion, offers: [Occasion]) -> Stage {
-  :deciding(taken, offers.filter_map(offer => offer.stake))
+fn enter(taken: Occasion, doors: [Occasion]) -> Stage {
+  :deciding(taken, doors.filter_map(door => door.stake))
 }
 
 // The position, among the life's days, of the day that's being told.

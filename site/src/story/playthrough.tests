@@ -18,7 +18,7 @@ pub fn random_life(vows: Vows, seed: Int, is_homesick: Bool = false) -> List<Pla
   loop {
     stages.push(playthrough)
     step: Step = match playthrough.stage {
-      :wandering(offers) => :visit(rng.below(offers.size))
+      :wandering(doors) => :visit(rng.below(doors.size))
       :deciding(_, _) if is_homesick and rng.chance(0.35) => :go_home
       :deciding(occasion, _) => :choose(rng.below(occasion.scene.choices.size))
       :reflecting(_) => :go_on
@@ -45,14 +45,14 @@ test "a scene that you went home from only comes again if it's a big day" (seed:
   stages = random_life(random_vows(seed), seed, is_homesick: true)
   expect stages[stages.size - 1].life.days.size == 16
   for playthrough in stages {
-    offers: List<Occasion> = match playthrough.stage {
+    todays: List<Occasion> = match playthrough.stage {
       :wandering(doors) => doors
       :deciding(occasion, _) => [occasion]
       else => continue
     }
 
     for day in playthrough.life.days {
-      if offers.any(offer => offer.scene.title == day.occasion.scene.title) {
+      if todays.any(it => it.scene.title == day.occasion.scene.title) {
         expect day.choice is none and day.occasion.stake is not none
       }
     }
@@ -95,14 +95,14 @@ test "the vows collide like that for all 4,320 sets of three" {
 test "an ordinary day has a door where a vow is tested, and no conflict" (seed: u16) {
   vows = random_vows(seed)
   for playthrough in random_life(vows, seed) {
-    :wandering(offers) = playthrough.stage else continue
-    expect offers.any(offer => offer.stake is none and vows.any(vow => offer.tests(vow)))
-    expect not offers.any(offer => offer.is_conflict(vows))
+    :wandering(doors) = playthrough.stage else continue
+    expect doors.any(door => door.stake is none and vows.any(vow => door.tests(vow)))
+    expect not doors.any(door => door.is_conflict(vows))
     (usual, asked) =
-      (offers.filter(it => it.stake is none), offers.filter(it => it.stake is not none))
-    expect offers == usual + asked
-    expect [usual, asked].all(doors => Set.of(doors.map(it => it.scene.host())).size == doors.size)
-    expect offers.all(offer => offer.scene.cast.all(it => offer.setting.present.has(it)))
+      (doors.filter(it => it.stake is none), doors.filter(it => it.stake is not none))
+    expect doors == usual + asked
+    expect [usual, asked].all(kind => Set.of(kind.map(it => it.scene.host())).size == kind.size)
+    expect doors.all(door => door.scene.cast.all(it => door.setting.present.has(it)))
   }
 }
 
@@ -134,12 +134,12 @@ test "a big day has its maker and an onlooker, tests its own vow alone, and has 
 ) {
   vows = random_vows(seed)
   for playthrough in random_life(vows, seed) {
-    :wandering(offers) = playthrough.stage else continue
-    for offer in offers {
-      stake = offer.stake else continue
-      expect offer.scene.host() == stake.neighbor and offer.setting.present.size >= 2
-      expect vows.filter(vow => offer.tests(vow)) == [stake.vow]
-      expect offer.scene.choices.map(it => (offer.keeps(it, stake.vow), it.price is not none))
+    :wandering(doors) = playthrough.stage else continue
+    for door in doors {
+      stake = door.stake else continue
+      expect door.scene.host() == stake.neighbor and door.setting.present.size >= 2
+      expect vows.filter(vow => door.tests(vow)) == [stake.vow]
+      expect door.scene.choices.map(it => (door.keeps(it, stake.vow), it.price is not none))
         == [(true, true), (false, false)]
     }
   }
@@ -151,8 +151,8 @@ fn big_day_settings(vow: Vow, maker: Neighbor) -> List<Setting> {
   var settings = List<Setting>()
   for seed in 0..100 {
     for playthrough in random_life(vows, seed) {
-      :wandering(offers) = playthrough.stage else continue
-      settings += offers
+      :wandering(doors) = playthrough.stage else continue
+      settings += doors
         .filter(it => it.stake == Stake { neighbor: maker, vow })
         .map(it => it.setting)
     }

@@ -17,8 +17,8 @@ const days_to_settle_in = 3
 
 // The occasions that you can choose among today. A conflict or the flood comes alone. Big days come
 // after the usual doors and are drawn after them, so those are the same whoever is asking.
-pub fn offers(life: Life, seed: Int, has_big_days: Bool) -> List<Occasion> {
-  claim every offer in result { may_be_offered(offer, life) }
+pub fn todays_occasions(life: Life, seed: Int, has_big_days: Bool) -> List<Occasion> {
+  claim every occasion in result { may_be_offered(occasion, life) }
 
   today = life.days.size
   if calendar.is_flood_day(today) { return [worst_flood(life)] }
@@ -30,7 +30,7 @@ pub fn offers(life: Life, seed: Int, has_big_days: Bool) -> List<Occasion> {
     return [found]
   }
 
-  var doors = invitations(life, scenes, edit rng)
+  var doors = usual_doors(life, scenes, edit rng)
   if has_big_days {
     for stake in who_asks(life) { doors.push(big_day(stake, life, edit rng)) }
   }
@@ -82,8 +82,8 @@ fn seek_conflict(life: Life, scenes: [Scene], edit rng: Rng) -> Occasion? {
 
 // A scene for each vow, each at a different door. The first is sure to test its vow. The others may
 // fall outside their vows' circumstances, and leave you free.
-fn invitations(life: Life, scenes: [Scene], edit rng: Rng) -> List<Occasion> {
-  claim every offer in result { offer.stake is none }
+fn usual_doors(life: Life, scenes: [Scene], edit rng: Rng) -> List<Occasion> {
+  claim every door in result { door.stake is none }
 
   var vows: List<Vow> = copy life.vows
   rng.shuffle(edit vows)

@@ -9,7 +9,7 @@ import ./people { Person }
 import ./tableau { Tableau }
 import ./traffic { Traffic }
 
-// `on.visit` sends the position of an invitation that was clicked.
+// `on.visit` sends the position of a door that was clicked.
 pub view Street(tableau: Tableau, is_moving: Bool, on.visit: Size) {
   <svg
     class="street hour-{tableau.setting.hour.name} season-{calendar.season_of(tableau.day).name}"
@@ -24,18 +24,18 @@ pub view Street(tableau: Tableau, is_moving: Bool, on.visit: Size) {
     for position, vow in tableau.life.vows key position {
       <cords.Cord life={tableau.life} position={position} is_snapped={tableau.is_snapped(vow)}/>
     }
-    for index, offer in tableau.invitations key offer.scene.title {
-      host = offer.scene.host()
-      <Beckoning
+    for index, door in tableau.doors key door.scene.title {
+      host = door.scene.host()
+      <DoorBubble
         host={host}
-        is_asking={offer.stake is not none}
-        is_upstairs={tableau.invitations[..index].any(other => other.scene.host() == host)}
+        is_asking={door.stake is not none}
+        is_upstairs={tableau.doors[..index].any(other => other.scene.host() == host)}
         on.pick={on.visit(index)}
       />
     }
     // The neighbors go in front of the doors, since one who's asking may be passing another's.
     for neighbor in Neighbor.all {
-      gold_door = tableau.invitations.find_where(offer => offer.stake?.neighbor == neighbor)
+      gold_door = tableau.doors.find_where(door => door.stake?.neighbor == neighbor)
       <g
         role="presentation"
         on.click={if gold_door is some(index) and event.click_count <= 1 { on.visit(index) }}
@@ -43,7 +43,7 @@ pub view Street(tableau: Tableau, is_moving: Bool, on.visit: Size) {
         <g
           class="neighbor"
           class.is-asking={gold_door is not none}
-          class.has-door={tableau.invitations.any(offer => offer.scene.host() == neighbor)}
+          class.has-door={tableau.doors.any(door => door.scene.host() == neighbor)}
           class.is-indoors={not tableau.is_outdoors(neighbor)}
           style.translate="{tableau.x_of(neighbor)}px {layout.curb - 10}px"
           role="img"
@@ -80,9 +80,9 @@ view Scenery(is_market_day: Bool) {
 // A shortcut for the pointer. The story's own buttons lead to the same doors. A house can have a
 // big day as well as a usual door. Then the second bubble goes above the first, and takes over the
 // doorway below it, so that a near miss of whoever is asking doesn't pass them over.
-view Beckoning(host: Neighbor, is_asking: Bool, is_upstairs: Bool, on.pick) {
+view DoorBubble(host: Neighbor, is_asking: Bool, is_upstairs: Bool, on.pick) {
   <g
-    class="beckoning"
+    class="door-bubble"
     class.is-asking={is_asking}
     transform="translate({layout.house_middle(host) + 10} {if is_upstairs { 400 } else { 460 }})"
     role="presentation"

@@ -18,10 +18,10 @@ fn hanging(tab: BrowserTab, position: Int) -> List<Int> {
 
 test "a speech bubble leads to its door, where only the witnesses are outdoors" {
   tab = open_life()
-  expect outdoors(tab).size == 6 and tab.count(css(".beckoning")) == 3
-  tab.click(css(".beckoning[transform='translate(564 460)']"))
+  expect outdoors(tab).size == 6 and tab.count(css(".door-bubble")) == 3
+  tab.click(css(".door-bubble[transform='translate(564 460)']"))
   expect tab.texts(css("h2")) == ["The crossing"]
-  expect outdoors(tab) == ["Duc", "Bi"] and tab.count(css(".beckoning")) == 0
+  expect outdoors(tab) == ["Duc", "Bi"] and tab.count(css(".door-bubble")) == 0
 }
 
 test "a lantern hangs on its vow's cord, over its maker's house" {
@@ -78,7 +78,7 @@ test "a vow that's broken at every chance has a knot for each break" {
   tab = open_life()
   tab.click("Pause the street")
   while tab.count(css(".eulogy")) == 0 {
-    wanted = [".invitation:has(.vow-0)", `[data-breaks="0"]`, ".story > .option:first-of-type"]
+    wanted = [".door:has(.vow-0)", `[data-breaks="0"]`, ".story > .option:first-of-type"]
     tab.click(css(wanted.first_where(it => tab.count(css(it)) > 0) else ".onward button"))
   }
 
@@ -88,12 +88,12 @@ test "a vow that's broken at every chance has a knot for each break" {
 
 test "a big day has a bubble of its own, above any other at the same house" {
   (bubble, title) = each(
-    (".beckoning:not(.is-asking)[transform='translate(860 460)']", "The doll's tea party"),
-    (".beckoning.is-asking[transform='translate(860 400)']", "The packed bag"),
+    (".door-bubble:not(.is-asking)[transform='translate(860 460)']", "The doll's tea party"),
+    (".door-bubble.is-asking[transform='translate(860 400)']", "The packed bag"),
   )
 
   tab = after_days(8)
-  expect tab.count(css(".beckoning")) == tab.count(css(".invitation"))
+  expect tab.count(css(".door-bubble")) == tab.count(css(".door"))
   tab.click(css(bubble))
   expect tab.texts(css("h2")) == [title]
 }

@@ -8,13 +8,13 @@ import ../story/calendar
 import ../story/playthrough { Playthrough }
 import ./layout
 
-// `invitations` are today's doors. `gathering` is the x at which those who are present have
+// `gathering` is the x at which those who are present have
 // gathered, while everyone else is indoors.
 pub data Tableau {
   life: Life,
   setting: Setting,
   day: Size = 0,
-  invitations: List<Occasion> = [],
+  doors: List<Occasion> = [],
   gathering: Int? = none,
   is_flooded: Bool = false,
   is_funeral: Bool = false,
@@ -23,11 +23,11 @@ pub data Tableau {
 pub fn tableau_of(playthrough: Playthrough) -> Tableau {
   (life, day) = (playthrough.life, playthrough.today())
   match playthrough.stage {
-    :wandering(offers) => Tableau {
+    :wandering(doors) => Tableau {
       life,
       day,
       setting: Setting { hour: if day % 2 == 0 { Hour.morning } else { :afternoon } },
-      invitations: offers,
+      doors,
     }
     :deciding(occasion, _) => during(occasion, life, day)
     :reflecting(lived) if lived.went_home() => Tableau {
