@@ -39,7 +39,7 @@ view Page() {
     <Masthead is_moving={edit @is_moving}/>
     <main>
       <div class="lane">
-        <Street tableau={@tableau} is_moving={@is_moving} on.visit={game.advance(:visit(value))}/>
+        <Street tableau={@tableau} is_moving={@is_moving}/>
         if game.current is some(playthrough) {
           <Ledger life={playthrough.life}/>
         } else {

@@ -47,7 +47,12 @@ fn move_in(chosen_name: Text, vows: Vows, replaced: Saved) {
   save(:life(Game { name: chosen_name, vows, seed }), replaced)
 }
 
-pub fn advance(step: Step) {
+// The second half of a double click would land on whatever the next screen has in the same place.
+pub fn step_once(step: Step, click: PointerEvent) {
+  if click.click_count <= 1 { advance(step) }
+}
+
+fn advance(step: Step) {
   // One more step would give a finished life the newest edition, and so reword its eulogy.
   if @current?.stage == :mourned { return }
 

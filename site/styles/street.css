@@ -92,10 +92,7 @@
 .neighbor.is-indoors { opacity: 0; visibility: hidden }
 .is-solemn .smile { transform-box: fill-box; transform-origin: center; scale: 1 -0.6 }
 
-/* A click on a neighbor who isn't asking goes through to the door behind them. */
-.neighbor.has-door:not(.is-asking) { pointer-events: none }
-
-.door-bubble, .neighbor.is-asking { cursor: pointer }
+.door-bubble, .asker { cursor: pointer }
 .bubble { animation: bob 0.9s ease-in-out infinite alternate }
 .bubble path { fill: #fffaf0; stroke: #2c2321; stroke-width: 2 }
 .bubble circle { fill: #2c2321 }

@@ -1,5 +1,6 @@
 // A scene, with what you can do in it and what each choice would disturb, and the way home.
 import icons { Icon }
+import ../game
 import ../rules/asking { came_good }
 import ../rules/life { Life, by_house }
 import ../rules/occasion { Choice, Occasion }
@@ -7,7 +8,7 @@ import ../story/calendar
 import ../story/hopes { hope_of }
 import ../story/phrases { capitalized, conditions, listed, names_of }
 import ../story/playthrough { has_way_home }
-import ./parts { Faces, Heading, VowName, position_of, step_once, way_home }
+import ./parts { Faces, Heading, VowName, position_of, way_home }
 
 pub view Deciding(life: Life, occasion: Occasion) {
   live date = capitalized(calendar.date_of(life.days.size))
@@ -31,14 +32,14 @@ pub view Deciding(life: Life, occasion: Occasion) {
       <button
         class="plain option choice"
         data-breaks={broken.map(vow => position_of(vow, life))}
-        on.click={step_once(:choose(index), event)}
+        on.click={game.step_once(:choose(index), event)}
       >
         <strong>{choice.label}</strong>
         <Consequences life={life} occasion={occasion} choice={choice}/>
       </button>
     }
     if has_way_home(occasion, life) {
-      <button class="plain option way-home" on.click={step_once(:go_home, event)}>
+      <button class="plain option way-home" on.click={game.step_once(:go_home, event)}>
         <strong>{way_home}</strong>
         <small>"Nothing is kept or broken, and the season passes."</small>
       </button>

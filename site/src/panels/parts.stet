@@ -1,9 +1,7 @@
 // The pieces that the story's screens share.
-import ../game
 import ../rules/life { Life }
 import ../rules/neighbors { Neighbor }
 import ../rules/vows { Vow }
-import ../story/playthrough { Step }
 import ../street/people { Portrait }
 
 pub const way_home = "Turn round and go home"
@@ -11,11 +9,6 @@ pub const way_home = "Turn round and go home"
 // Which of the three vows this is, which gives it its color.
 pub fn position_of(vow: Vow, life: Life) -> Size {
   life.vows.find(vow) else panic("this vow wasn't sworn")
-}
-
-// The second half of a double click would land on whatever the next screen has in the same place.
-pub fn step_once(step: Step, click: PointerEvent) {
-  if click.click_count <= 1 { game.advance(step) }
 }
 
 // It takes the focus, so that a keyboard or a screen reader starts each screen from the top.

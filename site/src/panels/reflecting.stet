@@ -1,5 +1,6 @@
 // What came of a choice: the plans that it disturbed, began or made good, and who has stopped
 // asking.
+import ../game
 import ../rules/asking { came_good, stopped_asking_on }
 import ../rules/life { Day, Life, Plan }
 import ../rules/neighbors { Neighbor }
@@ -9,7 +10,7 @@ import ../story/calendar
 import ../story/hopes { hope_of, subject_of }
 import ../story/phrases { capitalized, names_of }
 import ../street/people { Portrait }
-import ./parts { Heading, VowName, step_once, way_home }
+import ./parts { Heading, VowName, way_home }
 
 const day_at_home =
   "You saw from the corner how it would be. You spend the day indoors, with the shutters closed."
@@ -38,7 +39,7 @@ pub view Reflecting(life: Life, day: Day) {
       <StoppedAsking life={life} stake={stake}/>
     }
     <div class="onward">
-      <button class="primary" on.click={step_once(:go_on, event)}>
+      <button class="primary" on.click={game.step_once(:go_on, event)}>
         if calendar.is_flood_day(@today) { "Let the water go down" } else { "Go on" }
       </button>
     </div>

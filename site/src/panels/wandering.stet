@@ -1,11 +1,12 @@
 // An ordinary day, on which you choose whose door to go to.
+import ../game
 import ../rules/asking { is_last_time }
 import ../rules/life { Life }
 import ../rules/occasion { Occasion }
 import ../story/calendar
 import ../story/hopes { subject_of }
 import ../story/phrases { capitalized, conditions, names_of }
-import ./parts { Faces, Heading, VowName, step_once }
+import ./parts { Faces, Heading, VowName }
 
 pub view Wandering(life: Life, doors: [Occasion]) {
   <section class="story">
@@ -15,7 +16,7 @@ pub view Wandering(life: Life, doors: [Occasion]) {
       <button
         class="plain option door"
         class.is-asking={door.stake is not none}
-        on.click={step_once(:visit(index), event)}
+        on.click={game.step_once(:visit(index), event)}
       >
         <DoorLabel life={life} door={door}/>
       </button>

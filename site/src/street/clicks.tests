@@ -1,10 +1,30 @@
-// Where a click or a tap on the picture leads. These aim at a point, so it's the browser that says
-// what was hit.
 import test_tabs { css, open_blank_tab, role, wait }
+import ../playing/player { after_days, open_life }
 import ../playing/thu { thu_after, thus_life }
 
 with test_tabs
 
+test "a speech bubble leads to its door" {
+  tab = open_life()
+  expect tab.count(css(".door-bubble")) == 3
+  tab.click(css(".door-bubble[transform='translate(564 460)']"))
+  expect tab.texts(css("h2")) == ["The crossing"]
+  expect tab.count(css(".door-bubble")) == 0
+}
+
+test "a big day has a bubble of its own, above any other at the same house" {
+  (bubble, title) = each(
+    (".door-bubble:not(.is-asking)[transform='translate(860 460)']", "The doll's tea party"),
+    (".door-bubble.is-asking[transform='translate(860 400)']", "The packed bag"),
+  )
+
+  tab = after_days(8)
+  expect tab.count(css(".door-bubble")) == tab.count(css(".door"))
+  tab.click(css(bubble))
+  expect tab.texts(css("h2")) == [title]
+}
+
+// This aims at points, so it's the browser that says what was hit.
 test "a neighbor who's asking leads to their gold door, and each bubble to its own" {
   set_time_limit(120s)
   is_phone = each(false, true)

@@ -2,6 +2,7 @@
 import ../rules/neighbors { Neighbor }
 import ../story/calendar
 import ./backdrop
+import ./clicks { DoorBubbles, NeighborTarget }
 import ./cords
 import ./houses
 import ./layout
@@ -9,8 +10,7 @@ import ./people { Person }
 import ./tableau { Tableau }
 import ./traffic { Traffic }
 
-// `on.visit` sends the position of a door that was clicked.
-pub view Street(tableau: Tableau, is_moving: Bool, on.visit: Size) {
+pub view Street(tableau: Tableau, is_moving: Bool) {
   <svg
     class="street hour-{tableau.setting.hour.name} season-{calendar.season_of(tableau.day).name}"
     class.is-raining={tableau.setting.is_raining}
@@ -24,26 +24,12 @@ pub view Street(tableau: Tableau, is_moving: Bool, on.visit: Size) {
     for position, vow in tableau.life.vows key position {
       <cords.Cord life={tableau.life} position={position} is_snapped={tableau.is_snapped(vow)}/>
     }
-    for index, door in tableau.doors key door.scene.title {
-      host = door.scene.host()
-      <DoorBubble
-        host={host}
-        is_asking={door.stake is not none}
-        is_upstairs={tableau.doors[..index].any(other => other.scene.host() == host)}
-        on.pick={on.visit(index)}
-      />
-    }
+    <DoorBubbles doors={tableau.doors}/>
     // The neighbors go in front of the doors, since one who's asking may be passing another's.
     for neighbor in Neighbor.all {
-      gold_door = tableau.doors.find_where(door => door.stake?.neighbor == neighbor)
-      <g
-        role="presentation"
-        on.click={if gold_door is some(index) and event.click_count <= 1 { on.visit(index) }}
-      >
+      <NeighborTarget neighbor={neighbor} doors={tableau.doors}>
         <g
           class="neighbor"
-          class.is-asking={gold_door is not none}
-          class.has-door={tableau.doors.any(door => door.scene.host() == neighbor)}
           class.is-indoors={not tableau.is_outdoors(neighbor)}
           style.translate="{tableau.x_of(neighbor)}px {layout.curb - 10}px"
           role="img"
@@ -53,7 +39,7 @@ pub view Street(tableau: Tableau, is_moving: Bool, on.visit: Size) {
         >
           <Person neighbor={neighbor}/>
         </g>
-      </g>
+      </NeighborTarget>
     }
     if tableau.is_flooded {
       <backdrop.Flood/>
@@ -74,37 +60,5 @@ view Scenery(is_market_day: Bool) {
     <backdrop.Dusk/>
     <houses.Shopfronts/>
     if is_market_day { <backdrop.Market/> }
-  </g>
-}
-
-// A shortcut for the pointer. The story's own buttons lead to the same doors. A house can have a
-// big day as well as a usual door. Then the second bubble goes above the first, and takes over the
-// doorway below it, so that a near miss of whoever is asking doesn't pass them over.
-view DoorBubble(host: Neighbor, is_asking: Bool, is_upstairs: Bool, on.pick) {
-  <g
-    class="door-bubble"
-    class.is-asking={is_asking}
-    transform="translate({layout.house_middle(host) + 10} {if is_upstairs { 400 } else { 460 }})"
-    role="presentation"
-    on.click={if event.click_count <= 1 { on.pick() }}
-  >
-    <rect
-      x="-50"
-      y="-50"
-      width="100"
-      height={if is_upstairs { 60 } else { 135 }}
-      fill="transparent"
-    />
-    if is_upstairs {
-      <rect x="-50" y="60" width="100" height="85" fill="transparent"/>
-    }
-    <g class="bubble">
-      <path d="M -14 -40 h 28 a 14 14 0 0 1 0 28 h -7 l -7 10 l -7 -10 h -7 a 14 14 0 0 1 0 -28"/>
-      if is_asking {
-        <text y="-17.5">"?"</text>
-      } else {
-        for x in [-11, 0, 11] { <circle cx={x} cy="-26" r="3"/> }
-      }
-    </g>
   </g>
 }

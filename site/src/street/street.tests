@@ -16,12 +16,11 @@ fn hanging(tab: BrowserTab, position: Int) -> List<Int> {
   )
 }
 
-test "a speech bubble leads to its door, where only the witnesses are outdoors" {
+test "everyone is outdoors until you take a door, and then only its witnesses are" {
   tab = open_life()
-  expect outdoors(tab).size == 6 and tab.count(css(".door-bubble")) == 3
-  tab.click(css(".door-bubble[transform='translate(564 460)']"))
-  expect tab.texts(css("h2")) == ["The crossing"]
-  expect outdoors(tab) == ["Duc", "Bi"] and tab.count(css(".door-bubble")) == 0
+  expect outdoors(tab).size == 6
+  pick(tab, "The crossing")
+  expect outdoors(tab) == ["Duc", "Bi"]
 }
 
 test "a lantern hangs on its vow's cord, over its maker's house" {
@@ -84,18 +83,6 @@ test "a vow that's broken at every chance has a knot for each break" {
 
   expect tab.texts(css(".account.vow-0 small")) == ["0 plans · kept 0 · broken 10"]
   expect hanging(tab, 0) == [0, 0, 10]
-}
-
-test "a big day has a bubble of its own, above any other at the same house" {
-  (bubble, title) = each(
-    (".door-bubble:not(.is-asking)[transform='translate(860 460)']", "The doll's tea party"),
-    (".door-bubble.is-asking[transform='translate(860 400)']", "The packed bag"),
-  )
-
-  tab = after_days(8)
-  expect tab.count(css(".door-bubble")) == tab.count(css(".door"))
-  tab.click(css(bubble))
-  expect tab.texts(css("h2")) == [title]
 }
 
 test "at the eulogy, all six stand at the crossing on a dry spring night, and none is smiling" {
