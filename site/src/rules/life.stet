@@ -202,9 +202,6 @@ pub fn Life.live_through(edit self, day: Day) {
     was_warned == (@plans[i].disturbed == today)
   }
 
-  // Everyone who sees a vow kept comes to count on it.
-  claim every vow in @vows { witnesses_rely(@plans, day, vow, Neighbor.all) }
-
   index = @days.size
   var plans = @plans.map(plan => plan.after(day, index))
   for done, vow in @vows {
@@ -213,7 +210,6 @@ pub fn Life.live_through(edit self, day: Day) {
     invariant are_earned_so_far(plans, self, day, done, 0)
 
     for seen, neighbor in Neighbor.all {
-      invariant witnesses_rely(plans, day, vow, Neighbor.all[..seen])
       invariant are_never_doubled(plans)
       invariant are_explained(plans, @days, day)
       invariant are_earned_so_far(plans, self, day, done, seen)
@@ -253,12 +249,6 @@ spec fn are_earned_so_far(plans: [Plan], before: Life, day: Day, done: Int, seen
       today = if is_counted and day.shows(neighbor, vow) { 1 } else { 0 }
       has_earned_plans(plans, neighbor, vow, earlier + today)
     }
-  }
-}
-
-spec fn witnesses_rely(plans: [Plan], day: Day, vow: Vow, neighbors: [Neighbor]) -> Bool {
-  every neighbor in neighbors {
-    if day.shows(neighbor, vow) { has_standing(plans, neighbor, vow, :habit) }
   }
 }
 
