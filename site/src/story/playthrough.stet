@@ -140,14 +140,8 @@ pub fn Playthrough.advance(edit self, step: Step) {
       taken = doors.get(index) else return
       @stage = enter(taken, doors)
     }
-    (:deciding(occasion, asking), :choose(index)) => {
-      choice = occasion.scene.choices.get(index) else return
-      day = Day { occasion, choice, passed_over: asking.filter(stake => stake != occasion.stake) }
-      @life.live_through(day)
-      @stage = :reflecting(day)
-    }
-    (:deciding(occasion, asking), :go_home) if has_way_home(occasion, @life) => {
-      day = Day { occasion, choice: none, passed_over: asking }
+    (:deciding(occasion, asking), :choose(_) | :go_home) => {
+      day = day_of(step, occasion, asking, @life) else return
       @life.live_through(day)
       @stage = :reflecting(day)
     }
@@ -157,6 +151,20 @@ pub fn Playthrough.advance(edit self, step: Step) {
       if stage is :wandering(_) { @stage = next_stage(@life, @seed, has_big_days: true) }
     }
     else => return
+  }
+}
+
+// The day that a step makes of a scene, or none if the scene has no such way. Everyone who was
+// asking is passed over, unless it's their big day that's played.
+fn day_of(step: Step, occasion: Occasion, asking: [Stake], life: Life) -> Day? {
+  match step {
+    :choose(index) => Day {
+      occasion,
+      choice: try occasion.scene.choices.get(index),
+      passed_over: asking.filter(stake => stake != occasion.stake),
+    }
+    :go_home if has_way_home(occasion, life) => Day { occasion, choice: none, passed_over: asking }
+    else => none
   }
 }
 
