@@ -4,5 +4,5 @@ test "each date says truly which autumn, winter, spring or summer of your life i
   ["your", ordinal, season] = date_of(day).split(' ').list() else panic("it isn't a date")
   position = ["first", "second", "third", "fourth"].find(ordinal)
   expect season == season_of(day).name
-  expect day == if ordinal == "last" { alike.last() } else { position.map(it => alike[it]) }
+  expect day == position.map(it => alike[it])
 }

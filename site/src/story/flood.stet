@@ -9,20 +9,21 @@ const opening = """
   """
 
 pub fn scene(vows: Vows) -> Scene {
-  ways = vows.map(vow => way_by(vow.deed))
+  rescues = vows.map(vow => rescue_by(vow.deed))
   Scene {
     title: "The flood",
     cast: [Neighbor.quang, :lan, :mai, :duc, :hanh, :bi],
-    text: "{opening} {ways.map(way => way.hint).join(" ")}",
-    choices: ways.map(way => way.choice),
+    text: "{opening} {rescues.map(rescue => rescue.hint).join(" ")}",
+    choices: rescues.map(rescue => rescue.choice),
   }
 }
 
-data Way { hint: Text, choice: Choice }
+// A way to get Mr. Quang out, and the sentence of the scene that hints at it.
+data Rescue { hint: Text, choice: Choice }
 
-fn way_by(deed: Deed) -> Way {
+fn rescue_by(deed: Deed) -> Rescue {
   match deed {
-    :hurry => Way {
+    :hurry => Rescue {
       hint: """
         The crowbar is at the far end of the lane, and you could just get there and back.
         """,
@@ -35,7 +36,7 @@ fn way_by(deed: Deed) -> Way {
           """,
       },
     }
-    :refuse_tea => Way {
+    :refuse_tea => Rescue {
       hint: """
         If you knocked at the hatch he would pass you a cup, and he could never stay in a house
         where his tea had been refused.
@@ -49,7 +50,7 @@ fn way_by(deed: Deed) -> Way {
           """,
       },
     }
-    :lie => Way {
+    :lie => Rescue {
       hint: """
         He would come out at once if you said that Bi was missing.
         """,
@@ -62,7 +63,7 @@ fn way_by(deed: Deed) -> Way {
           """,
       },
     }
-    :shout => Way {
+    :shout => Rescue {
       hint: """
         He was a soldier once, and his legs would still obey a sergeant's roar.
         """,
@@ -75,7 +76,7 @@ fn way_by(deed: Deed) -> Way {
           """,
       },
     }
-    :tell_secret => Way {
+    :tell_secret => Rescue {
       hint: """
         He says nobody would miss him, and you know what Auntie Lan has hidden for forty years.
         """,
@@ -88,7 +89,7 @@ fn way_by(deed: Deed) -> Way {
           """,
       },
     }
-    :be_late => Way {
+    :be_late => Rescue {
       hint: """
         He'd come by himself if you sat with him an hour, but you swore to be at the dike by then
         with the pump-house key.
