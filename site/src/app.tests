@@ -1,6 +1,6 @@
 // The page as a whole, on every kind of screen.
 import test_tabs { BrowserTab, css, open_tab, role }
-import ./playing/player { first_ways, open_life, pick, saved_life }
+import ./playing/player { first_ways, open_life, open_on, pick, saved_life }
 import ./rules/neighbors { Neighbor }
 
 with test_tabs
@@ -104,4 +104,19 @@ test "clicking about at random breaks nothing" {
   tab = open_life()
   tab.set_frame_rate(2)
   tab.run_random_steps(150)
+}
+
+test "the example in README.md goes as it says" {
+  tab = open_on(
+    `{"game":{"name":"Thu","vows":[{"deed":"lie"},{"deed":"hurry"},{"deed":"shout"}],"seed":0}}`
+  )
+
+  pick(tab, "The foot")
+  expect tab.texts(css(".witnesses")) == ["Duc and Dr. Hanh will see what you do."]
+  pick(tab, "Wait for a pause, and mention it")
+  expect tab.texts(css(".kept h3")) == ["Kept I never raise my voice"]
+  expect tab.count(css(".is-lit")) == 2
+  tab.click("Go on")
+  pick(tab, "The photograph")
+  expect tab.is_visible("Disturbs 2 plans: Duc's confessions and Dr. Hanh's sleeping babies.")
 }
