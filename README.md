@@ -44,8 +44,8 @@ comes with a warning: "Disturbs 2 plans: Duc's confessions and Dr. Hanh's sleepi
    have broken it. Outside its circumstance, a vow can be neither kept nor broken. One sighting
    makes a plan that's a *habit*, and a second makes one that's a *stake*.
 3. **Breaking a vow disturbs exactly the plans that depended on it at that moment,** even those of
-   neighbors who weren't there. Every choice names them beforehand. Everyone then starts again from
-   nothing, and can make the same plans anew.
+   neighbors who weren't there. Every choice names them beforehand. After a break, everyone starts
+   again from nothing, and can make the same plans anew.
 4. **A scene is presented as a conflict only when every available action breaks a vow.** Each pair
    of vows collides once, and all three do in the last season's flood. A vow for the morning and one
    for the night never meet, so the builder hints at a loophole, and the flood has a way out.
@@ -105,8 +105,8 @@ comes with a warning: "Disturbs 2 plans: Duc's confessions and Dr. Hanh's sleepi
 The browser keeps a life under the key `life`, as its name, vows, seed, steps and eulogy's edition.
 All the rest is replayed from those.
 
-15. A life is saved as you go, and is the same in every tab. If another tab has changed it unheard,
-    the next click here only catches up.
+15. A life is saved as you go, and is the same in every tab. If a tab has missed another's change, its
+    next click only catches up.
 16. **No saved life is forgotten or replaced without your yes,** and a yes does nothing if another
     life has been saved since the question. If a life can't be read, the builder says so, and
     swearing asks first. Its text stays exactly as it was until you say yes, and is then copied to
